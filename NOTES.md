@@ -1,0 +1,19 @@
+# Notes
+
+## Open questions
+- **Must every gate confirm before a token is replaced?** SPEC.md asks for the gates that "could be
+  open, or could still open". We narrow that to one gate, by having a majority witness each turn
+  before it starts. So a dead controller stops the canal only if the latest turn was its own.
+- **May a crashed paddy draw for longer than its turn?** We assume so. Nothing but its own
+  controller can shut a gate, so it draws until that restarts, and everyone else waits.
+- **Can a gate jam, or a message be garbled?** SPEC.md lists neither, so we assume not. A gate moves
+  at once, and a controller saves, moves its gate and sends as one step that a crash can't split.
+
+## Rules that must always hold
+1. Two paddies never draw at once.
+2. A gate opens only for the paddy that holds the token.
+3. A token is replaced only when a majority approves, and every gate that could be open, or could
+   still open under the old token, is confirmed shut. Silence confirms nothing.
+4. A replaced token that turns up late opens nothing.
+5. Once faults clear, every paddy gets its turn again.
+6. The report accounts for every second: who was drawing, or why nobody was.
