@@ -3,40 +3,65 @@
 //
 // Holding the token isn't enough to open a gate. The holder first announces its turn, and waits
 // until a majority has witnessed it, so that any later majority knows whose gate could be open.
-import ./messages { Message, Paddy, Token, first_token }
+//
+// A controller that hears nothing for a while proposes a new generation of token. Whoever approves
+// has a shut gate, never again takes or witnesses an earlier generation, and reports the latest
+// turn that it knows of. Once a majority has approved, a turn that none of them knows of can't get
+// its witnesses, and the turns before the latest one are over. That leaves the latest turn's gate,
+// so the token is replaced when that gate's own controller has approved too, however long it takes.
+import ./messages { Generation, Message, Paddy, Token, first_token }
 import ./roll { Roll }
 
-// The number of seconds between repeats of a message that may have been lost.
-const resend_interval = 5
+// These are in seconds. They decide how soon watering resumes, and never whether it's safe.
+const resend_interval = 5  // between repeats of a message that may have been lost
+const silence_limit = 30   // before the token seems lost
+const stagger = 3          // added to that for each place after the holder, to keep rivals apart
+const grace_period = 15    // before a replacement skips the paddy that's next in line
 
 pub type Positive = Int where it >= 1
 
 // Every controller on the canal is set up with the same plan.
 pub data Plan { paddies: Positive, turn_seconds: Positive }
 
+// All that a controller remembers across a crash.
+pub data Memory {
+  promised: Generation,  // It takes and witnesses no token of an earlier generation.
+  latest: Token,         // The latest token that it has held or witnessed.
+}
+
+// The approvals for a replacement, and the latest token that any of them reported.
+pub data Poll { approvals: Roll, latest: Token }
+
+pub fn Poll.permits_replacement(self) -> Bool {
+  @approvals.is_majority() and @approvals.has(@latest.holder)
+}
+
 pub type Role =
   | waiting
   | asking(witnesses: Roll)    // It holds the token, and its gate is still shut.
   | watering(witnesses: Roll)  // This is the only role in which the gate is open.
   | passing(Token)
+  | proposing(Poll)
 
 pub type Controller {
   pub readonly plan: Plan,
   pub readonly paddy: Paddy,
-  pub readonly latest: Token,  // The latest token that it has held or witnessed.
+  pub readonly memory: Memory,
   pub readonly role: Role,
   seconds_in_role: Int = 0,
 }
 
 // Returns a newly installed controller. The first paddy starts with the token.
 pub fn Controller.new(plan: Plan, paddy: Paddy) -> Controller {
-  role: Role = if paddy == first_token.holder {
-    :asking(Roll.new(plan.paddies, paddy))
-  } else {
-    :waiting
-  }
+  memory = Memory { promised: first_token.generation, latest: first_token }
+  is_holder = paddy == first_token.holder
+  role: Role = if is_holder { :asking(Roll.new(plan.paddies, paddy)) } else { :waiting }
+  Controller { plan, paddy, memory, role }
+}
 
-  Controller { plan, paddy, latest: first_token, role }
+// A controller that restarts holds no token, so it shuts its gate.
+pub fn Controller.restarted(plan: Plan, paddy: Paddy, memory: Memory) -> Controller {
+  Controller { plan, paddy, memory, role: :waiting }
 }
 
 pub fn Controller.wants_gate_open(self) -> Bool { @role is :watering(_) }
@@ -47,40 +72,64 @@ fn Controller.become(edit self, take role: Role) {
 }
 
 pub fn Controller.receive(edit self, message: Message) -> Message? {
+  // A false alarm doesn't cut a turn short. The proposer repeats itself, and is answered afterward.
+  if @wants_gate_open() and message is not :witness(_, _) { return none }
+
   match message {
-    :pass(token) => @take_token(token)
-    :announce(token) => @witness(token)
-    :witness(token, by) => {
-      @count_witness(token, by)
-      none
-    }
+    :pass(token) => return @take_token(token)
+    :announce(token) => return @witness(token)
+    :propose(generation) => return @approve(generation)
+    :witness(token, by) => @count_witness(token, by)
+    :approve(generation, by, latest) => @count_approval(generation, by, latest)
   }
+
+  none
 }
 
-// A token is taken at most once, so a repeated one starts no second turn.
+fn Controller.is_outdated(self, token: Token) -> Bool {
+  token.generation < @memory.promised or token < @memory.latest
+}
+
+// A token is taken at most once, so a repeated one starts no second turn, even after a crash.
 fn Controller.take_token(edit self, token: Token) -> Message? {
-  if @wants_gate_open() or token.holder != @paddy or token <= @latest { return none }
-  @latest = token
+  if token.holder != @paddy or @is_outdated(token) or token == @memory.latest { return none }
+  @memory = Memory { promised: token.generation, latest: token }
   @become(:asking(Roll.new(@plan.paddies, @paddy)))
   :announce(token)
 }
 
 fn Controller.witness(edit self, token: Token) -> Message? {
-  if @wants_gate_open() or token.holder == @paddy or token < @latest { return none }
-  @latest = token
+  if token.holder == @paddy or @is_outdated(token) { return none }
+  @memory = Memory { promised: token.generation, latest: token }
   @become(:waiting)
   :witness(token, @paddy)
 }
 
+// A repeated proposal is answered again, in case the answer was lost, until its token appears.
+fn Controller.approve(edit self, generation: Generation) -> Message? {
+  if generation.issuer == @paddy or generation < @memory.promised { return none }
+  if generation <= @memory.latest.generation { return none }
+  @memory.promised = generation
+  @become(:waiting)
+  :approve(generation, @paddy, @memory.latest)
+}
+
 // Witnesses still count after the gate opens, since they show who's there to take the next turn.
 fn Controller.count_witness(edit self, token: Token, by: Paddy) {
-  if token != @latest { return }
+  if token != @memory.latest { return }
   if edit @role is :asking(witnesses) | :watering(witnesses) { witnesses.add(by) }
+}
+
+fn Controller.count_approval(edit self, generation: Generation, by: Paddy, latest: Token) {
+  if generation != @memory.promised { return }
+  if edit @role is :proposing(poll) {
+    poll.approvals.add(by)
+    if latest > poll.latest { poll.latest = latest }
+  }
 }
 
 // Lets one second pass.
 pub fn Controller.tick(edit self) -> Message? {
-  is_resend_due = @seconds_in_role % resend_interval == 0
   @seconds_in_role += 1
   match @role {
     :asking(witnesses) if witnesses.is_majority() => {
@@ -88,22 +137,50 @@ pub fn Controller.tick(edit self) -> Message? {
       none
     }
     :watering(witnesses) if @seconds_in_role >= @plan.turn_seconds => {
-      @pass(Token { turn: @latest.turn + 1, holder: witnesses.next_after(@paddy) })
+      @hand_over(@memory.latest.generation, @memory.latest, witnesses)
     }
-    else => if is_resend_due { @reminder() } else { none }
+    :proposing(poll) if poll.permits_replacement() and not @awaits_next_in_line(poll) => {
+      @hand_over(@memory.promised, poll.latest, poll.approvals)
+    }
+    :waiting | :passing(_) if @seconds_in_role >= @patience() => @propose()
+    else => if @seconds_in_role % resend_interval == 0 { @reminder() } else { none }
   }
 }
 
-fn Controller.pass(edit self, token: Token) -> Message {
+// Passes the turn that follows `previous` to the next paddy that's known to be there.
+fn Controller.hand_over(
+  edit self,
+  generation: Generation,
+  previous: Token,
+  present: Roll,
+) -> Message {
+  token = Token { generation, turn: previous.turn + 1, holder: present.next_after(previous.holder) }
   @become(:passing(token))
   :pass(token)
+}
+
+// One lost approval shouldn't cost a paddy its turn.
+fn Controller.awaits_next_in_line(self, poll: Poll) -> Bool {
+  next_in_line = (poll.latest.holder + 1) % @plan.paddies
+  @seconds_in_role < grace_period and not poll.approvals.has(next_in_line)
+}
+
+fn Controller.patience(self) -> Int {
+  silence_limit + stagger * (@paddy - @memory.latest.holder).floor_mod(@plan.paddies)
+}
+
+fn Controller.propose(edit self) -> Message {
+  @memory.promised = Generation { round: @memory.promised.round + 1, issuer: @paddy }
+  @become(:proposing(Poll { approvals: Roll.new(@plan.paddies, @paddy), latest: @memory.latest }))
+  :propose(@memory.promised)
 }
 
 // Returns the message that the controller keeps repeating in its present role.
 fn Controller.reminder(self) -> Message? {
   match @role {
     :waiting => none
-    :asking(_) | :watering(_) => :announce(@latest)
+    :asking(_) | :watering(_) => :announce(@memory.latest)
     :passing(token) => :pass(token)
+    :proposing(_) => :propose(@memory.promised)
   }
 }

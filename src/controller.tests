@@ -1,5 +1,6 @@
 const plan = Plan { paddies: 5, turn_seconds: 10 }
-const second_token = Token { turn: 1, holder: 1 }
+const second_token = Token { ..first_token, turn: 1, holder: 1 }
+const proposal = Generation { round: 1, issuer: 2 }
 
 // Returns what the controller sends in that many seconds.
 fn Controller.run_for(edit self, seconds: Int) -> List<Message> {
@@ -38,7 +39,7 @@ test "a turn ends on time, and the token skips a paddy that was silent throughou
   var holder = watering_with([2, 4])
   _ = holder.run_for(9)
   expect holder.wants_gate_open()
-  expect holder.tick() == :pass(Token { turn: 1, holder: 2 })
+  expect holder.tick() == :pass(Token { ..second_token, holder: 2 })
   expect not holder.wants_gate_open()
 }
 
@@ -54,6 +55,74 @@ test "a repeated token, another paddy's token and an old announcement are ignore
   var holder = Controller.new(plan, 1)
   _ = holder.receive(:pass(second_token))
   expect holder.receive(:pass(second_token)) is none
-  expect holder.receive(:pass(Token { turn: 2, holder: 2 })) is none
+  expect holder.receive(:pass(Token { ..first_token, turn: 2, holder: 2 })) is none
   expect holder.receive(:announce(first_token)) is none
+}
+
+// Returns the third paddy's controller, just as it gives the token up for lost.
+fn proposing() -> Controller {
+  var proposer = Controller.new(plan, 2)
+  expect proposer.run_for(35).is_empty()
+  expect proposer.tick() == :propose(proposal)
+  proposer
+}
+
+fn Controller.only_proposes(edit self) -> Bool {
+  @run_for(10_000).all(message => message == :propose(proposal))
+}
+
+test "a majority can't replace the token while the latest holder is silent" {
+  var proposer = proposing()
+  _ = proposer.receive(:approve(proposal, 3, second_token))
+  for paddy in [0, 4] { _ = proposer.receive(:approve(proposal, paddy, first_token)) }
+  expect proposer.only_proposes()
+
+  _ = proposer.receive(:approve(proposal, 1, second_token))
+  expect proposer.tick() == :pass(Token { generation: proposal, turn: 2, holder: 2 })
+}
+
+test "the latest holder's word can't replace the token without a majority" {
+  var proposer = proposing()
+  for _ in 0..3 { _ = proposer.receive(:approve(proposal, 0, first_token)) }
+  _ = proposer.receive(:approve(Generation { round: 0, issuer: 2 }, 1, first_token))
+  expect proposer.only_proposes()
+}
+
+test "a replacement waits a little for the paddy that's next in line, and then skips it" {
+  var proposer = proposing()
+  for paddy in [0, 3] { _ = proposer.receive(:approve(proposal, paddy, first_token)) }
+  expect proposer.run_for(14).all(message => message == :propose(proposal))
+  expect proposer.tick() == :pass(Token { generation: proposal, turn: 1, holder: 2 })
+}
+
+test "a holder confirms nothing until its turn is over" {
+  var holder = watering_with([1, 2])
+  expect holder.receive(:propose(proposal)) is none
+  expect holder.wants_gate_open()
+  _ = holder.run_for(10)
+  expect holder.receive(:propose(proposal)) == :approve(proposal, 0, first_token)
+}
+
+test "an approval binds a controller even after a crash" {
+  var before = Controller.new(plan, 1)
+  _ = before.receive(:propose(proposal))
+  var after = Controller.restarted(plan, 1, before.memory)
+  expect after.receive(:pass(second_token)) is none
+  expect after.receive(:announce(Token { ..second_token, holder: 3 })) is none
+  expect after.receive(:propose(Generation { round: 1, issuer: 0 })) is none
+  expect after.receive(:propose(proposal)) == :approve(proposal, 1, first_token)
+}
+
+test "a token isn't taken a second time after a crash" {
+  var before = Controller.new(plan, 1)
+  _ = before.receive(:pass(second_token))
+  var after = Controller.restarted(plan, 1, before.memory)
+  expect after.receive(:pass(second_token)) is none
+}
+
+test "a late copy of a proposal doesn't unseat the token that it made" {
+  var holder = Controller.new(plan, 1)
+  _ = holder.receive(:pass(Token { ..second_token, generation: proposal }))
+  expect holder.receive(:propose(proposal)) is none
+  expect holder.role is :asking(_)
 }

@@ -3,22 +3,31 @@
 // A position in the ring, counted from 0.
 pub type Paddy = Size
 
-// The right to take one turn. Each handover makes a token that's later than the one before it.
-pub data Token { turn: Int, holder: Paddy }
+// Names one attempt to replace the token. With the issuer in it, no two controllers pick the same.
+pub data Generation { round: Int, issuer: Paddy }
 
+// The right to take one turn. Each handover makes a token that's later than the one before it, and
+// a replacement is later than every token of an earlier generation.
+pub data Token { generation: Generation, turn: Int, holder: Paddy }
+
+pub Generation is Ordered
 pub Token is Ordered
 
-pub const first_token = Token { turn: 0, holder: 0 }
+pub const first_token = Token { generation: Generation { round: 0, issuer: 0 }, turn: 0, holder: 0 }
 
 pub type Message =
   | pass(Token)                       // It's your turn.
   | announce(Token)                   // I hold this token. Please witness it.
   | witness(token: Token, by: Paddy)  // I've saved that you hold it.
+  | propose(Generation)               // The token seems lost. May I replace it?
+  // Yes. My gate is shut, and I'm done with earlier generations. This is the latest turn I know of.
+  | approve(generation: Generation, by: Paddy, latest: Token)
 
 // Returns none for a message that goes to every other controller.
 pub fn Message.recipient(self) -> Paddy? {
   match self {
     :pass(token) | :witness(token, _) => token.holder
-    :announce(_) => none
+    :approve(generation, _, _) => generation.issuer
+    :announce(_) | :propose(_) => none
   }
 }
