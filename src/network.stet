@@ -1,0 +1,69 @@
+// A simulated network that loses, delays and repeats messages. It never makes one up or alters it.
+import random
+import ./messages { Message, Paddy }
+import ./scenario { Percent, Scenario }
+
+// The number of seconds that a message takes if it isn't delayed.
+pub const latency = 1
+
+pub data Packet { to: Paddy, message: Message }
+pub data Traffic { sent: Int = 0, lost: Int = 0, delayed: Int = 0, repeated: Int = 0 }
+
+pub type Network {
+  rng: random.Rng,
+  arrivals: Map<Int, List<Packet>> = Map(),  // The key is the time that they arrive.
+  pub readonly traffic: Traffic = Traffic {},
+}
+
+pub fn Network.new(take rng: random.Rng) -> Network { Network { rng } }
+
+// Sends a message to its recipient, or else to everyone but the sender.
+pub fn Network.send(edit self, scenario: Scenario, now: Int, sender: Paddy, message: Message) {
+  if message.recipient() is some(to) {
+    @send_packet(scenario, now, sender, Packet { to, message })
+    return
+  }
+
+  for to in 0..scenario.plan.paddies {
+    if to != sender { @send_packet(scenario, now, sender, Packet { to, message }) }
+  }
+}
+
+fn Network.send_packet(edit self, scenario: Scenario, now: Int, sender: Paddy, packet: Packet) {
+  // What a controller sends to itself never touches the wire.
+  if packet.to == sender {
+    @schedule(now + latency, packet)
+    return
+  }
+
+  faults = scenario.faults_at(now)
+  is_cut = scenario.is_cut_off(sender, now) or scenario.is_cut_off(packet.to, now)
+  @traffic.sent += 1
+  if is_cut or @strikes(faults.loss) {
+    @traffic.lost += 1
+    return
+  }
+
+  var arrival = now + latency
+  if @strikes(faults.late) {
+    @traffic.delayed += 1
+    arrival += @rng.between(1, faults.max_delay)
+  }
+
+  @schedule(arrival, packet)
+  if @strikes(faults.repeat) {
+    @traffic.repeated += 1
+    @schedule(arrival + @rng.between(1, faults.max_delay), packet)
+  }
+}
+
+fn Network.strikes(edit self, chance: Percent) -> Bool { @rng.below(100) < chance }
+
+fn Network.schedule(edit self, arrival: Int, packet: Packet) {
+  @arrivals.get_or_insert(arrival, []).push(packet)
+}
+
+// Removes and returns the packets that arrive at this time.
+pub fn Network.take_arrivals(edit self, now: Int) -> List<Packet> {
+  @arrivals.swap_remove(now) else []
+}
