@@ -15,7 +15,9 @@ pub fn Roll.add(edit self, paddy: Paddy) { @answered[paddy] = true }
 
 pub fn Roll.has(self, paddy: Paddy) -> Bool { @answered[paddy] }
 
-pub fn Roll.is_majority(self) -> Bool { 2 * @answered.count(it => it) > @answered.size }
+pub fn Roll.count(self) -> Int { @answered.count(has_answered => has_answered) }
+
+pub fn Roll.is_majority(self) -> Bool { 2 * @count() > @answered.size }
 
 // Returns the next paddy around the ring that has answered, or `paddy` itself if no other has.
 pub fn Roll.next_after(self, paddy: Paddy) -> Paddy {

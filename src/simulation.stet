@@ -1,0 +1,98 @@
+// Runs a ring on the simulated network, one second at a time, while controllers crash and restart.
+import random
+import ./messages { Paddy, Token }
+import ./network { Network }
+import ./ring { Ring }
+import ./scenario { Scenario }
+
+pub type Event =
+  | crashed(Paddy)
+  | restarted(Paddy)
+  | cut_off(Paddy)
+  | reconnected(Paddy)
+  | replaced(token: Token, approvals: Int, confirmed: Paddy)
+  | faults_ended
+
+pub type Simulation {
+  scenario: Scenario,
+  pub readonly ring: Ring,
+  pub readonly network: Network,
+  crash_rng: random.Rng,
+  down_until: List<Int>,  // When each controller's latest random crash ends.
+  pub readonly now: Int = 0,
+}
+
+pub fn Simulation.new(take scenario: Scenario) -> Simulation {
+  Simulation {
+    ring: Ring.new(scenario.plan),
+    // With a stream each, a change to the network's faults leaves the crashes as they were.
+    network: Network.new(random.stream(scenario.seed, 0)),
+    crash_rng: random.stream(scenario.seed, 1),
+    down_until: List.filled(scenario.plan.paddies, 0),
+    scenario,
+  }
+}
+
+// Simulates one second, and returns what happened in it.
+pub fn Simulation.step(edit self) -> List<Event> {
+  var events = List<Event>()
+  if @scenario.faults.until == @now { events.push(:faults_ended) }
+  for paddy in 0..@scenario.plan.paddies {
+    if @crash_or_restart(paddy) is some(event) { events.push(event) }
+    if @link_change(paddy) is some(event) { events.push(event) }
+  }
+
+  for packet in @network.take_arrivals(@now) {
+    if @ring.deliver(packet.to, packet.message) is some(answer) {
+      @network.send(@scenario, @now, packet.to, answer)
+    }
+  }
+
+  for paddy in 0..@scenario.plan.paddies {
+    if @tick(paddy) is some(event) { events.push(event) }
+  }
+
+  @now += 1
+  events
+}
+
+fn Simulation.crash_or_restart(edit self, paddy: Paddy) -> Event? {
+  faults = @scenario.faults_at(@now)
+  is_up = @ring.sluices[paddy].is_up
+  if is_up and faults.crash_every is some(mean) and @crash_rng.below(mean) == 0 {
+    @down_until[paddy] = @now + @crash_rng.between(1, faults.max_downtime)
+  }
+
+  is_due_down =
+    @now < @down_until[paddy] or @scenario.crashes.any(crash => crash.covers(paddy, @now))
+  if is_up and is_due_down {
+    @ring.crash(paddy)
+    :crashed(paddy)
+  } else if not is_up and not is_due_down {
+    @ring.restart(paddy)
+    :restarted(paddy)
+  } else {
+    none
+  }
+}
+
+fn Simulation.link_change(self, paddy: Paddy) -> Event? {
+  match (@scenario.is_cut_off(paddy, @now - 1), @scenario.is_cut_off(paddy, @now)) {
+    (false, true) => :cut_off(paddy)
+    (true, false) => :reconnected(paddy)
+    else => none
+  }
+}
+
+fn Simulation.tick(edit self, paddy: Paddy) -> Event? {
+  role = @ring.sluices[paddy].controller.role
+  message = try @ring.tick(paddy)
+  @network.send(@scenario, @now, paddy, message)
+
+  // A slow proposer may make a token that a later one has already replaced. That isn't news.
+  if role is :proposing(poll) and message == :pass(@ring.newest) {
+    return :replaced(@ring.newest, poll.approvals.count(), poll.latest.holder)
+  }
+
+  none
+}
