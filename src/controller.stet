@@ -54,9 +54,11 @@ pub type Controller {
 // Returns a newly installed controller. The first paddy starts with the token.
 pub fn Controller.new(plan: Plan, paddy: Paddy) -> Controller {
   memory = Memory { promised: first_token.generation, latest: first_token }
-  is_holder = paddy == first_token.holder
-  role: Role = if is_holder { :asking(Roll.new(plan.paddies, paddy)) } else { :waiting }
-  Controller { plan, paddy, memory, role }
+  if paddy != first_token.holder { return Controller { plan, paddy, memory, role: :waiting } }
+
+  // No message brings the first token, so its announcement is due at the first tick.
+  witnesses = Roll.new(plan.paddies, paddy)
+  Controller { plan, paddy, memory, role: :asking(witnesses), seconds_in_role: resend_interval - 1 }
 }
 
 // A controller that restarts holds no token, so it shuts its gate.

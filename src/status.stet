@@ -1,0 +1,74 @@
+// Says who is drawing, or why nobody is. It sees the whole ring, which no controller can.
+import ./controller { Poll }
+import ./messages { Paddy }
+import ./network { latency }
+import ./ring { Ring }
+
+// The token, its announcement and the witnesses' answers each take one trip.
+const handover_seconds = 3 * latency
+
+pub type Status = watering(Paddy) | left_open(Paddy) | paused(Reason)
+
+pub type Reason =
+  | handover(to: Paddy)
+  | token_late(to: Paddy)
+  | unwitnessed(holder: Paddy)
+  | too_few_up
+  | holder_down(Paddy)
+  | lost_in_crash(Paddy)
+  | voting(proposer: Paddy)
+  | unconfirmed(proposer: Paddy, gate: Paddy)
+  | proposer_crashed
+
+// `token_age` is the number of seconds since the newest token was made.
+pub fn status_of(ring: Ring, token_age: Int) -> Status {
+  paddy = ring.drawing() else return :paused(pause_reason(ring, token_age))
+  if ring.sluices[paddy].is_up { :watering(paddy) } else { :left_open(paddy) }
+}
+
+fn pause_reason(ring: Ring, token_age: Int) -> Reason {
+  if 2 * ring.sluices.count(sluice => sluice.is_up) <= ring.sluices.size { return :too_few_up }
+
+  token = ring.newest
+  holder = ring.sluices[token.holder]
+  has_arrived = holder.controller.memory.latest == token
+  is_forgotten = has_arrived and holder.controller.role is not :asking(_)
+  if holder.is_up and not is_forgotten and not is_given_up(ring) {
+    if token_age < handover_seconds { return :handover(token.holder) }
+    return if has_arrived { :unwitnessed(token.holder) } else { :token_late(token.holder) }
+  }
+
+  if leading_proposal(ring) is some(Proposal { proposer, poll }) {
+    is_unconfirmed = poll.approvals.is_majority() and not poll.permits_replacement()
+    return if is_unconfirmed {
+      :unconfirmed(proposer, poll.latest.holder)
+    } else {
+      :voting(proposer)
+    }
+  }
+
+  if not holder.is_up { return :holder_down(token.holder) }
+  if is_given_up(ring) { :proposer_crashed } else { :lost_in_crash(token.holder) }
+}
+
+// Whether the newest token's holder, or too many of its witnesses, have agreed to replace it.
+fn is_given_up(ring: Ring) -> Bool {
+  has_moved_on =
+    ring.sluices.map(sluice => sluice.controller.memory.promised > ring.newest.generation)
+  has_moved_on[ring.newest.holder] or 2 * has_moved_on.count(it => it) >= ring.sluices.size
+}
+
+data Proposal { proposer: Paddy, poll: Poll }
+
+// Of the running controllers that want to replace the newest token, finds the best supported.
+fn leading_proposal(ring: Ring) -> Proposal? {
+  var proposals = List<Proposal>()
+  for proposer, sluice in ring.sluices {
+    is_current = sluice.is_up and sluice.controller.memory.promised > ring.newest.generation
+    if is_current and sluice.controller.role is :proposing(poll) {
+      proposals.push(Proposal { proposer, poll })
+    }
+  }
+
+  proposals.max_by(proposal => proposal.poll.approvals.count())
+}

@@ -1,0 +1,29 @@
+// Runs a scenario, and records what happened in every second of it.
+import ./network { Traffic }
+import ./scenario { Scenario }
+import ./simulation { Event, Simulation }
+import ./status { Status, status_of }
+
+// A stretch of time in which the status stayed the same. `end` isn't part of it.
+pub data Span { start: Int, end: Int, status: Status }
+
+pub data Timeline { spans: List<Span>, events: List<(Int, Event)>, traffic: Traffic }
+
+pub fn Timeline.of(scenario: Scenario) -> Timeline {
+  var simulation = Simulation.new(scenario), token_made_at = 0
+  var spans = List<Span>(), events = List<(Int, Event)>()
+  for now in 0..scenario.seconds {
+    token = simulation.ring.newest
+    for event in simulation.step() { events.push((now, event)) }
+    if simulation.ring.newest != token { token_made_at = now }
+
+    status = status_of(simulation.ring, now - token_made_at)
+    if spans.last()?.status == status {
+      spans[spans.size - 1].end = now + 1
+    } else {
+      spans.push(Span { start: now, end: now + 1, status })
+    }
+  }
+
+  Timeline { spans, events, traffic: simulation.network.traffic }
+}
