@@ -1,0 +1,130 @@
+// Puts a run's timeline into words. People count paddies from 1.
+import unicode
+import ./messages { Paddy }
+import ./simulation { Event }
+import ./status { Reason, Status }
+import ./timeline { Timeline }
+
+pub fn report(paddies: Size, timeline: Timeline) -> Text {
+  [history(timeline), totals_by_paddy(paddies, timeline), summary(timeline)].join("\n")
+}
+
+data Line { time: Int, length: Text, what: Text }
+
+fn history(timeline: Timeline) -> Text {
+  var lines =
+    timeline.events.map(((time, event)) => Line { time, length: "", what: "* {event_text(event)}" })
+  for span in timeline.spans {
+    length = length_text(span.end - span.start)
+    lines.push(Line { time: span.start, length, what: status_text(span.status) })
+  }
+
+  // The sort is stable, so an event comes before the span that it starts.
+  lines.sort_by_int(line => line.time)
+  var rows: List<List<Text>> = [["Time", "Length", "What happened"]]
+  for line in take lines { rows.push([time_text(line.time), line.length, line.what]) }
+  unicode.format_table(rows, [:right, :right])
+}
+
+data Totals { turns: Int = 0, drew: Int = 0, left_open: Int = 0 }
+
+fn totals_by_paddy(paddies: Size, timeline: Timeline) -> Text {
+  var all_totals = List.filled(paddies, Totals {})
+  for span in timeline.spans {
+    :watering(paddy) | :left_open(paddy) = span.status else continue
+    seconds = span.end - span.start
+    edit totals = all_totals[paddy]
+    totals.drew += seconds
+    if span.status is :watering(_) { totals.turns += 1 } else { totals.left_open += seconds }
+  }
+
+  var rows: List<List<Text>> = [["Paddy", "Turns", "Drew for", "Of that, left open"]]
+  for paddy, totals in all_totals {
+    rows.push([
+      "{paddy + 1}",
+      "{totals.turns}",
+      length_text(totals.drew),
+      length_text(totals.left_open),
+    ])
+  }
+
+  unicode.format_table(rows, [:right, :right, :right, :right])
+}
+
+fn summary(timeline: Timeline) -> Text {
+  paused =
+    timeline.spans.sum(span => if span.status is :paused(_) { span.end - span.start } else { 0 })
+  replacements = timeline.events.count(((_, event)) => event is :replaced(_, _, _))
+  traffic = timeline.traffic
+  """
+    Paused for: {length_text(paused)}
+    Tokens replaced: {replacements}
+    Messages: {traffic.sent} sent, {traffic.lost} lost, {traffic.delayed} delayed, {traffic.repeated} repeated
+
+    """
+}
+
+fn name(paddy: Paddy) -> Text { "paddy {paddy + 1}" }
+
+fn status_text(status: Status) -> Text {
+  match status {
+    :watering(paddy) => "{name(paddy)} waters"
+    :left_open(paddy) => "{name(paddy)} keeps drawing: its gate was left open, so the others wait"
+    :paused(reason) => "pause: {reason_text(reason)}"
+  }
+}
+
+fn reason_text(reason: Reason) -> Text {
+  match reason {
+    :handover(to) => "handing over to {name(to)}"
+    :token_late(to) => "the token was lost or delayed on its way to {name(to)}"
+    :unwitnessed(holder) => "{name(holder)} has the token, but hasn't heard from a majority"
+    :too_few_up => "too few controllers are up to make a majority"
+    :holder_down(holder) => "the token went to {name(holder)}, whose controller is down"
+    :lost_in_crash(holder) => "{name(holder)} lost the token when it crashed"
+    :voting(proposer) => "{name(proposer)} is collecting approvals for a new token"
+    :unconfirmed(proposer, gate) => {
+      "{name(proposer)} has a majority, but {name(gate)} hasn't confirmed that its gate is shut"
+    }
+    :proposer_crashed => "the controller that was replacing the token crashed"
+  }
+}
+
+fn event_text(event: Event) -> Text {
+  match event {
+    :crashed(paddy) => "{name(paddy)} crashes"
+    :restarted(paddy) => "{name(paddy)} restarts"
+    :cut_off(paddy) => "{name(paddy)} is cut off from the network"
+    :reconnected(paddy) => "{name(paddy)} is reconnected"
+    :replaced(token, approvals, confirmed) => {
+      issuer = name(token.generation.issuer)
+      "{issuer} replaces the token: {approvals} approved, and {name(confirmed)} confirmed its gate shut"
+    }
+    :faults_ended => "random faults end"
+  }
+}
+
+fn time_text(seconds: Int) -> Text {
+  "{seconds / 3600}:{(seconds / 60 % 60).zero_pad(2)}:{(seconds % 60).zero_pad(2)}"
+}
+
+fn length_text(seconds: Int) -> Text {
+  var text = ""
+  if seconds >= 3600 { text.add("{seconds / 3600}h") }
+  if seconds / 60 % 60 > 0 { text.add("{seconds / 60 % 60}m") }
+  if seconds % 60 > 0 or seconds == 0 { text.add("{seconds % 60}s") }
+  text
+}
+
+test time_text {
+  0       => "0:00:00"
+  3725    => "1:02:05"
+  360_000 => "100:00:00"
+}
+
+test length_text {
+  0    => "0s"
+  600  => "10m"
+  3605 => "1h5s"
+  3725 => "1h2m5s"
+}
