@@ -42,12 +42,65 @@ test "a seed repeats its run, and another gives a different one" with scenarios 
 test "an option that's out of range is refused" with scenarios {
   (arguments, message) = each(
     ("--paddies 0", "--paddies: has to be at least 1"),
+    ("--paddies 9223372036854775807", "--paddies: is too large"),
     ("--loss 101", "--loss: has to be from 0 to 100"),
     ("--turn 0s", "--turn: has to be whole seconds"),
+    ("--crash 6@1m+1m", "--crash names a paddy that isn't on the canal"),
+    ("--cut 6@1m+1m", "--cut names a paddy that isn't on the canal"),
+    ("--crash 0@1m+1m", "has to be PADDY@START+LENGTH"),
+    ("--crash 1@1m", "has to be PADDY@START+LENGTH"),
+    ("--crash 1@-1m+5m", "has to be PADDY@START+LENGTH"),
+    ("--cut 1@1m+0s", "has to be PADDY@START+LENGTH"),
     ("--for 1500ms", "--for: has to be whole seconds"),
   )
   with_tool(() => {
     result = run_command(arguments)
     expect result.exit_code == 2 and result.stdout == "" and result.stderr.contains(message)
+  })
+}
+
+test "scripted crashes and cuts are reported with the pauses that they cause" with scenarios {
+  with_tool(() => {
+    result = run_command("--for 55m --crash 2@15m+10m --cut 3@30m+10m --crash 5@48m+15m")
+    expect result == CommandResult {
+      stdout: """
+           Time  Length  What happened
+        0:00:00      2s  pause: handing over to paddy 1
+        0:00:02     10m  paddy 1 waters
+        0:10:02      3s  pause: handing over to paddy 2
+        0:10:05   4m55s  paddy 2 waters
+        0:15:00          * paddy 2 crashes
+        0:15:00     10m  paddy 2 keeps drawing: its gate was left open, so the others wait
+        0:25:00          * paddy 2 restarts
+        0:25:00      5s  pause: paddy 3 has a majority, but paddy 2 hasn't confirmed that its gate is shut
+        0:25:05          * paddy 3 replaces the token: 5 approved, and paddy 2 confirmed its gate shut
+        0:25:05      3s  pause: handing over to paddy 3
+        0:25:08     10m  paddy 3 waters
+        0:30:00          * paddy 3 is cut off from the network
+        0:35:08   4m55s  pause: paddy 4 has a majority, but paddy 3 hasn't confirmed that its gate is shut
+        0:40:00          * paddy 3 is reconnected
+        0:40:03          * paddy 4 replaces the token: 5 approved, and paddy 3 confirmed its gate shut
+        0:40:03      3s  pause: handing over to paddy 4
+        0:40:06     10m  paddy 4 waters
+        0:48:00          * paddy 5 crashes
+        0:50:06     30s  pause: the token went to paddy 5, whose controller is down
+        0:50:36     15s  pause: paddy 4 is collecting approvals for a new token
+        0:50:51          * paddy 4 replaces the token: 4 approved, and paddy 4 confirmed its gate shut
+        0:50:51      3s  pause: handing over to paddy 1
+        0:50:54    4m6s  paddy 1 waters
+
+        Paddy  Turns  Drew for  Of that, left open
+            1      2     14m6s                  0s
+            2      1    14m55s                 10m
+            3      1       10m                  0s
+            4      1       10m                  0s
+            5      0        0s                  0s
+
+        Paused for: 5m59s
+        Tokens replaced: 3
+        Messages: 5296 sent, 576 lost, 0 delayed, 0 repeated
+
+        """,
+    }
   })
 }

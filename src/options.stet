@@ -1,0 +1,92 @@
+// The command line, and the scenario that it describes.
+import cli
+import time
+import ./controller { Plan }
+import ./scenario { Faults, Outage, Percent, Scenario }
+
+// No list can be longer than that, though memory runs out much sooner.
+pub type Count = Int where it >= 1, "has to be at least 1", it <= 1 << 48, "is too large"
+
+pub type Seconds = Duration
+  where is_whole_seconds(it) and it >= 1s, "has to be whole seconds, and at least 1s"
+
+fn is_whole_seconds(duration: Duration) -> Bool { duration.micros() % 1_000_000 == 0 }
+
+// Simulates sluice controllers that pass a watering turn around a ring, and reports who watered
+// when and why any pauses happened. There are no faults unless you ask for them.
+pub data Options {
+  paddies: Count = 5,           // how many paddies share the canal
+  turn: Seconds = 10m,          // how long each waters
+  length: Seconds = 1h,         // how long to simulate
+  seed: Int = 1,                // the same seed gives the same run
+  loss: Percent = 0,            // the share of messages that are lost
+  late: Percent = 0,            // the share of messages that are delayed
+  repeat: Percent = 0,          // the share of messages that arrive twice
+  max_delay: Seconds = 1m,      // the longest that a message or its repeat is delayed
+  crash_every: Seconds?,        // crash each controller at random, this often on average
+  max_downtime: Seconds = 10m,  // the longest that a random crash lasts
+  faults_until: Seconds?,       // when the random faults end
+  crash: List<OutageOption>,    // crash a controller, as in 2@15m+5m for paddy 2, from 15m, for 5m
+  cut: List<OutageOption>,      // cut a controller off from the network, in the same way
+}
+  where names_only_paddies(crash, paddies), "--crash names a paddy that isn't on the canal",
+    names_only_paddies(cut, paddies), "--cut names a paddy that isn't on the canal"
+
+pub Options is cli.Cli {
+  length as "--for",
+  loss as "--loss PERCENT",
+  late as "--late PERCENT",
+  repeat as "--repeat PERCENT",
+  crash as "--crash PADDY@START+LENGTH",
+  cut as "--cut PADDY@START+LENGTH"
+}
+
+pub fn Options.scenario(self) -> Scenario {
+  Scenario {
+    plan: Plan { paddies: @paddies, turn_seconds: @turn.seconds() },
+    seconds: @length.seconds(),
+    seed: @seed,
+    faults: Faults {
+      loss: @loss,
+      late: @late,
+      repeat: @repeat,
+      max_delay: @max_delay.seconds(),
+      crash_every: if @crash_every is some(mean) { mean.seconds() } else { none },
+      max_downtime: @max_downtime.seconds(),
+      until: @faults_until?.seconds(),
+    },
+    crashes: @crash.map(option => option.outage()),
+    cuts: @cut.map(option => option.outage()),
+  }
+}
+
+// An outage as the user writes it, with paddies counted from 1.
+pub type OutageOption { number: Count, start: Duration, length: Seconds }
+
+pub OutageOption is Shown {
+  fn text(self) -> Text { "{@number}@{@start}+{@length}" }
+}
+
+pub OutageOption is FromText {
+  misfit = "has to be PADDY@START+LENGTH in whole seconds, such as 2@15m+5m"
+
+  fn read(text: Str) -> OutageOption? {
+    (number, some(times)) = text.cut('@') else return none
+    (start_text, some(length)) = times.cut('+') else return none
+    start = try time.parse_duration(start_text)
+    if start < 0s or not is_whole_seconds(start) { return none }
+    OutageOption {
+      number: try Count.of(try number.to_int()),
+      start,
+      length: try Seconds.of(try time.parse_duration(length)),
+    }
+  }
+}
+
+fn OutageOption.outage(self) -> Outage {
+  Outage { paddy: @number - 1, start: @start.seconds(), end: @start.seconds() + @length.seconds() }
+}
+
+fn names_only_paddies(outages: [OutageOption], paddies: Int) -> Bool {
+  outages.all(outage => outage.number <= paddies)
+}
