@@ -9,6 +9,7 @@
 // turn that it knows of. Once a majority has approved, a turn that none of them knows of can't get
 // its witnesses, and the turns before the latest one are over. That leaves the latest turn's gate,
 // so the token is replaced when that gate's own controller has approved too, however long it takes.
+import ./conduct { Step, is_well_formed }
 import ./messages { Generation, Message, Paddy, Token, first_token }
 import ./roll { Roll }
 
@@ -74,6 +75,12 @@ fn Controller.become(edit self, take role: Role) {
 }
 
 pub fn Controller.receive(edit self, message: Message) -> Message? {
+  claim if is_well_formed(old self) {
+    Step { before: old self, heard: message, after: self, sent: result }.is_allowed()
+  }
+
+  claim result is not some(:pass(_))
+
   // A false alarm doesn't cut a turn short. The proposer repeats itself, and is answered afterward.
   if @wants_gate_open() and message is not :witness(_, _) { return none }
 
@@ -132,6 +139,10 @@ fn Controller.count_approval(edit self, generation: Generation, by: Paddy, lates
 
 // Lets one second pass.
 pub fn Controller.tick(edit self) -> Message? {
+  claim if is_well_formed(old self) {
+    Step { before: old self, heard: none, after: self, sent: result }.is_allowed()
+  }
+
   @seconds_in_role += 1
   match @role {
     :asking(witnesses) if witnesses.is_majority() => {

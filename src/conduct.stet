@@ -1,0 +1,124 @@
+// What one step of a controller may do. The controller is proved to keep to this, and the ring's
+// safety is proved from this alone, so timeouts and the choice of the next paddy can change freely.
+import ./controller { Controller, Poll }
+import ./messages { Message, Token }
+import ./roll { Roll }
+
+pub spec fn is_majority(flags: [Bool]) -> Bool { 2 * flags.count(flag => flag) > flags.size }
+
+pub spec fn is_holding(controller: Controller) -> Bool {
+  controller.role is :asking(_) | :watering(_)
+}
+
+pub spec fn is_well_formed(controller: Controller) -> Bool {
+  memory = controller.memory
+  memory.latest.generation <= memory.promised and match controller.role {
+    :waiting | :passing(_) => true
+    :asking(witnesses) => holds_own_token(controller, witnesses)
+    :watering(witnesses) =>
+      holds_own_token(controller, witnesses) and is_majority(witnesses.answered)
+    :proposing(poll) => memory.promised.issuer == controller.paddy
+      and poll.approvals.answered.size == controller.plan.paddies
+  }
+}
+
+spec fn holds_own_token(controller: Controller, witnesses: Roll) -> Bool {
+  controller.memory.latest.holder == controller.paddy
+    and controller.memory.latest.generation == controller.memory.promised
+    and witnesses.answered.size == controller.plan.paddies
+}
+
+// One step of one controller. It heard nothing if the step is a tick, a crash or a restart.
+pub spec data Step { before: Controller, heard: Message?, after: Controller, sent: Message? }
+
+pub spec fn Step.is_allowed(self) -> Bool {
+  @after.paddy == @before.paddy
+    and @after.plan == @before.plan
+    and is_well_formed(@after)
+    and @keeps_promises()
+    and @earns_role()
+    and @tells_truth()
+}
+
+// Memory only moves forward, and only to a token that it heard of and hadn't renounced.
+pub spec fn Step.keeps_promises(self) -> Bool {
+  was = @before.memory
+  now = @after.memory
+  is_adopted = (@heard == :pass(now.latest) or @heard == :announce(now.latest))
+    and now.latest > was.latest
+    and now.latest.generation >= was.promised
+  now.promised >= was.promised and (now.latest == was.latest or is_adopted)
+}
+
+pub spec fn Step.earns_role(self) -> Bool {
+  match @after.role {
+    :waiting => true
+    :asking(witnesses) | :watering(witnesses) => @earns_witnesses(witnesses)
+    :passing(token) => @before.role == :passing(token) or @sent == :pass(token)
+    :proposing(poll) => @earns_poll(poll)
+  }
+}
+
+// A controller starts to hold only a token that's new to it, and counts only witnesses that it
+// heard.
+pub spec fn Step.earns_witnesses(self, witnesses: Roll) -> Bool {
+  token = @after.memory.latest
+  if token != @before.memory.latest { return is_alone(witnesses, @after) }
+  :asking(earlier) | :watering(earlier) = @before.role else return false
+  every paddy, has_answered in witnesses.answered {
+    if has_answered {
+      earlier.answered.get(paddy) == true or @heard == :witness(token, paddy)
+    }
+  }
+}
+
+// Likewise for a proposal and its approvals. The poll keeps the latest token that they report.
+pub spec fn Step.earns_poll(self, poll: Poll) -> Bool {
+  if @after.memory.promised != @before.memory.promised {
+    return is_alone(poll.approvals, @after) and poll.latest == @after.memory.latest
+  }
+
+  :proposing(earlier) = @before.role else return false
+  if poll == earlier { return true }
+  some(:approve(generation, by, reported)) = @heard else return false
+  generation == @after.memory.promised
+    and poll.latest == (if reported > earlier.latest { reported } else { earlier.latest })
+    and every paddy, has_answered in poll.approvals.answered {
+      if has_answered { earlier.approvals.answered.get(paddy) == true or paddy == by }
+    }
+}
+
+pub spec fn is_alone(roll: Roll, asker: Controller) -> Bool {
+  every paddy, has_answered in roll.answered {
+    if has_answered { paddy == asker.paddy }
+  }
+}
+
+pub spec fn Step.tells_truth(self) -> Bool {
+  memory = @after.memory
+  match @sent {
+    none | some(:propose(_)) => true
+    some(:announce(token)) => token == memory.latest
+    some(:witness(token, by)) =>
+      by == @after.paddy and token == memory.latest and token.generation >= @before.memory.promised
+    some(:approve(generation, by, latest)) => by == @after.paddy
+      and generation == memory.promised
+      and latest == memory.latest
+      and @after.role is :waiting
+    some(:pass(token)) =>
+      @after.role == :passing(token) and memory == @before.memory and @may_pass(token)
+  }
+}
+
+// A token comes from the end of a turn, or from a majority that includes the latest holder.
+pub spec fn Step.may_pass(self, token: Token) -> Bool {
+  memory = @before.memory
+  match @before.role {
+    :waiting | :asking(_) => false
+    :passing(earlier) => token == earlier
+    :watering(_) => token.generation == memory.latest.generation and token > memory.latest
+    :proposing(poll) => token.generation == memory.promised
+      and is_majority(poll.approvals.answered)
+      and poll.approvals.answered.get(poll.latest.holder) == true
+  }
+}
