@@ -1,7 +1,7 @@
 // What one step of a controller may do. The controller is proved to keep to this, and the ring's
 // safety is proved from this alone, so timeouts and the choice of the next paddy can change freely.
 import ./controller { Controller, Poll }
-import ./messages { Message, Token }
+import ./messages { Message, Token, first_token }
 import ./roll { Roll }
 
 pub spec fn is_majority(flags: [Bool]) -> Bool { 2 * flags.count(flag => flag) > flags.size }
@@ -26,6 +26,14 @@ spec fn holds_own_token(controller: Controller, witnesses: Roll) -> Bool {
   controller.memory.latest.holder == controller.paddy
     and controller.memory.latest.generation == controller.memory.promised
     and witnesses.answered.size == controller.plan.paddies
+}
+
+pub spec fn is_new(controller: Controller) -> Bool {
+  is_well_formed(controller)
+    and controller.memory.latest == first_token
+    and controller.memory.promised == first_token.generation
+    and (controller.role is :waiting
+      or (controller.role is :asking(roll) and is_alone(roll, controller)))
 }
 
 // One step of one controller. It heard nothing if the step is a tick, a crash or a restart.

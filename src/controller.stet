@@ -9,7 +9,7 @@
 // turn that it knows of. Once a majority has approved, a turn that none of them knows of can't get
 // its witnesses, and the turns before the latest one are over. That leaves the latest turn's gate,
 // so the token is replaced when that gate's own controller has approved too, however long it takes.
-import ./conduct { Step, is_well_formed }
+import ./conduct { Step, is_new, is_well_formed }
 import ./messages { Generation, Message, Paddy, Token, first_token }
 import ./roll { Roll }
 
@@ -54,6 +54,8 @@ pub type Controller {
 
 // Returns a newly installed controller. The first paddy starts with the token.
 pub fn Controller.new(plan: Plan, paddy: Paddy) -> Controller {
+  claim result.plan == plan and result.paddy == paddy and is_new(result)
+
   memory = Memory { promised: first_token.generation, latest: first_token }
   if paddy != first_token.holder { return Controller { plan, paddy, memory, role: :waiting } }
 

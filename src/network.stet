@@ -15,16 +15,34 @@ pub type Network {
   pub readonly traffic: Traffic = Traffic {},
 }
 
-pub fn Network.new(take rng: random.Rng) -> Network { Network { rng } }
+pub spec fn Network.carries(self, message: Message) -> Bool {
+  any _, packets in @arrivals {
+    any packet in packets { packet.message == message }
+  }
+}
+
+pub fn Network.new(take rng: random.Rng) -> Network {
+  claim every message: Message { not result.carries(message) }
+
+  Network { rng }
+}
 
 // Sends a message to its recipient, or else to everyone but the sender.
 pub fn Network.send(edit self, scenario: Scenario, now: Int, sender: Paddy, message: Message) {
+  claim every other: Message {
+    if @carries(other) { other == message or (old self).carries(other) }
+  }
+
   if message.recipient() is some(to) {
     @send_packet(scenario, now, sender, Packet { to, message })
     return
   }
 
   for to in 0..scenario.plan.paddies {
+    invariant every other: Message {
+      if @carries(other) { other == message or (old self).carries(other) }
+    }
+
     if to != sender { @send_packet(scenario, now, sender, Packet { to, message }) }
   }
 }
@@ -65,5 +83,10 @@ fn Network.schedule(edit self, arrival: Int, packet: Packet) {
 
 // Removes and returns the packets that arrive at this time.
 pub fn Network.take_arrivals(edit self, now: Int) -> List<Packet> {
+  claim every packet in result { (old self).carries(packet.message) }
+  claim every message: Message {
+    if @carries(message) { (old self).carries(message) }
+  }
+
   @arrivals.swap_remove(now) else []
 }

@@ -1,7 +1,10 @@
 // The whole canal: every controller with its gate. The caller decides what happens next, in any
-// order: which controller ticks, crashes or restarts, and which message arrives where.
+// order: which controller ticks, crashes or restarts, and which message arrives where. So the
+// claims here hold whatever the network does, and however fast each controller's clock runs.
+import ./conduct { Step, is_majority }
 import ./controller { Controller, Plan }
 import ./messages { Message, Paddy, Token, first_token }
+import ./safety { World }
 
 pub data Sluice { controller: Controller, is_up: Bool = true, is_open: Bool = false }
 
@@ -9,43 +12,134 @@ pub type Ring {
   pub readonly sluices: List<Sluice>,
   // The latest token that anyone has made. It's for observers, and no controller can see it.
   pub readonly newest: Token = first_token,
+  pub readonly sent: ProofOnly<List<Message>> = proof_only([:pass(first_token)]),
+}
+  // Two paddies never draw at once.
+  claim every a in 0..@sluices.size {
+    every b in 0..@sluices.size {
+      if @sluices[a].is_open and @sluices[b].is_open { a == b }
+    }
+  }
+
+  // Only the newest token opens a gate, and only its holder's. So a replaced one opens nothing.
+  claim every paddy, sluice in @sluices {
+    if sluice.is_open {
+      sluice.controller.memory.latest == @newest and @newest.holder == paddy
+    }
+  }
+  claim every message in @sent {
+    if message is :pass(token) { token <= @newest }
+  }
+
+  // These are why.
+  claim every sluice in @sluices { sluice.is_open == (sluice.controller.role is :watering(_)) }
+  claim world_of(@sluices, @newest, @sent).is_safe()
+
+pub spec fn world_of(sluices: [Sluice], newest: Token, sent: [Message]) -> World {
+  World { controllers: sluices.map(sluice => sluice.controller), newest, sent }
+}
+
+pub spec fn with_message(sent: [Message], message: Message?) -> [Message] {
+  if message is some(added) { sent + [added] } else { sent }
 }
 
 pub fn Ring.new(plan: Plan) -> Ring {
-  Ring {
-    sluices: List.filled_by(plan.paddies, paddy => Sluice {
-      controller: Controller.new(plan, paddy),
-    }),
-  }
+  sluices =
+    List.filled_by(plan.paddies, paddy => Sluice { controller: Controller.new(plan, paddy) })
+  proof safety.starts_safe(world_of(sluices, first_token, [:pass(first_token)]))
+  Ring { sluices }
 }
 
 // Lets one second pass for one controller, and returns what it sends.
 pub fn Ring.tick(edit self, paddy: Paddy) -> Message? {
+  claim @sent == with_message(old @sent, result)
+  claim @newest >= old @newest
+
+  // The token is replaced only when a majority has said yes, and every gate is shut.
+  claim if @newest.generation != old @newest.generation {
+    is_majority(world_of(old @sluices, old @newest, old @sent).supporters(@newest.generation))
+      and every sluice in old @sluices { not sluice.is_open }
+  }
+
+  if not @sluices[paddy].is_up { return none }
+  spec world = world_of(@sluices, @newest, @sent)
+  prove world.accounts_for(paddy)
+
   edit sluice = @sluices[paddy]
-  if not sluice.is_up { return none }
   message = sluice.controller.tick()
   sluice.is_open = sluice.controller.wants_gate_open()
   if message is some(:pass(token)) and token > @newest { @newest = token }
+  @sent = proof_only(with_message(@sent, message))
+
+  spec next = world_of(@sluices, @newest, @sent)
+  spec step = Step {
+    before: world.controllers[paddy],
+    heard: none,
+    after: next.controllers[paddy],
+    sent: message,
+  }
+
+  proof safety.step_keeps_safety(world, next, step)
+  proof safety.safety_means(next)
+  proof safety.takeover_is_approved(world, next, step)
   message
 }
 
 // Hands a message to a controller, and returns its answer. One that's down hears nothing.
 pub fn Ring.deliver(edit self, paddy: Paddy, message: Message) -> Message? {
+  proved require @sent.has(message)
+  claim @sent == with_message(old @sent, result) and @newest == old @newest
+
+  if not @sluices[paddy].is_up { return none }
+  spec world = world_of(@sluices, @newest, @sent)
+  prove world.accounts_for(paddy)
+
   edit sluice = @sluices[paddy]
-  if not sluice.is_up { return none }
   answer = sluice.controller.receive(message)
   sluice.is_open = sluice.controller.wants_gate_open()
+  @sent = proof_only(with_message(@sent, answer))
+
+  spec next = world_of(@sluices, @newest, @sent)
+  spec step = Step {
+    before: world.controllers[paddy],
+    heard: message,
+    after: next.controllers[paddy],
+    sent: answer,
+  }
+
+  proof safety.step_keeps_safety(world, next, step)
+  proof safety.safety_means(next)
   answer
 }
 
-// The gate stays as it was.
-pub fn Ring.crash(edit self, paddy: Paddy) { @sluices[paddy].is_up = false }
+pub fn Ring.crash(edit self, paddy: Paddy) {
+  claim @sent == old @sent and @newest == old @newest
+
+  // The gate stays as it was.
+  claim @sluices[paddy].is_open == old @sluices[paddy].is_open
+
+  @sluices[paddy].is_up = false
+  prove world_of(@sluices, @newest, @sent) == world_of(old @sluices, @newest, @sent)
+}
 
 // Starts a controller again from its memory alone.
 pub fn Ring.restart(edit self, paddy: Paddy) {
+  claim @sent == old @sent and @newest == old @newest
+
+  spec world = world_of(@sluices, @newest, @sent)
   crashed = @sluices[paddy].controller
+  prove world.accounts_for(paddy)
   controller = Controller.restarted(crashed.plan, paddy, crashed.memory)
   @sluices[paddy] = Sluice { controller, is_open: controller.wants_gate_open() }
+
+  spec step = Step {
+    before: world.controllers[paddy],
+    heard: none,
+    after: @sluices[paddy].controller,
+    sent: none,
+  }
+
+  proof safety.step_keeps_safety(world, world_of(@sluices, @newest, @sent), step)
 }
 
 // Returns the paddy whose gate is open.

@@ -1,9 +1,9 @@
 // Why two gates are never open at once: every token but the newest is dead, and a gate opens only
 // for a token that isn't. This module says so exactly, and proves that each allowed step keeps it
 // so.
-import ./conduct { Step, is_holding, is_majority, is_well_formed }
+import ./conduct { Step, is_holding, is_majority, is_new, is_well_formed }
 import ./controller { Controller }
-import ./messages { Generation, Message, Token }
+import ./messages { Generation, Message, Token, first_token }
 
 part proofs/safety
 
@@ -38,7 +38,9 @@ pub spec fn World.accounts_for(self, paddy: Int) -> Bool {
       :passing(token) => @sent.has(:pass(token))
       :proposing(poll) => @sent.has(:pass(poll.latest))
         and every other, has_answered in poll.approvals.answered {
-          if has_answered { @has_approved(other, memory.promised, poll.latest) }
+          if has_answered {
+            @said_yes(other, memory.promised) and @has_approved(other, memory.promised, poll.latest)
+          }
         }
     }
 }
@@ -60,6 +62,18 @@ pub spec fn World.bears_out(self, message: Message) -> Bool {
 
 pub spec fn World.has_witnessed(self, paddy: Int, token: Token) -> Bool {
   @sent.any(message => message is :witness(seen, by) and seen == token and by == paddy)
+}
+
+// The paddy proposed this very generation, or sent its approval of it.
+pub spec fn World.said_yes(self, paddy: Int, generation: Generation) -> Bool {
+  paddy == generation.issuer
+    or @sent.any(
+      message => message is :approve(approved, by, _) and approved == generation and by == paddy
+    )
+}
+
+pub spec fn World.supporters(self, generation: Generation) -> [Bool] {
+  @controllers.map(controller => @said_yes(controller.paddy, generation))
 }
 
 // The paddy has given up the earlier generations, and took no part in any turn of theirs after

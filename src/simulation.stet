@@ -1,6 +1,6 @@
 // Runs a ring on the simulated network, one second at a time, while controllers crash and restart.
 import random
-import ./messages { Paddy, Token }
+import ./messages { Message, Paddy, Token }
 import ./network { Network }
 import ./ring { Ring }
 import ./scenario { Scenario }
@@ -21,6 +21,10 @@ pub type Simulation {
   down_until: List<Int>,  // When each controller's latest random crash ends.
   pub readonly now: Int = 0,
 }
+  // Only what was really sent can arrive, which is all that the ring's claims ask of a network.
+  claim every message: Message {
+    if @network.carries(message) { @ring.sent.has(message) }
+  }
 
 pub fn Simulation.new(take scenario: Scenario) -> Simulation {
   Simulation {

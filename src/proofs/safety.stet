@@ -268,3 +268,75 @@ pub proof fn step_keeps_safety(world: World, next: World, step: Step) {
     }
   }
 }
+
+pub proof fn replacement_has_support(world: World, next: World, step: Step, token: Token) {
+  require world.is_safe(), world.steps_to(next, step)
+  require step.sent == :pass(token), step.before.role is :proposing(_)
+  claim is_majority(world.supporters(token.generation))
+
+  prove world.accounts_for(step.before.paddy)
+
+  if step.before.role is :proposing(poll) {
+    approvals = poll.approvals.answered
+    prove every i in 0..approvals.size {
+      if approvals[i] { world.supporters(token.generation)[i] }
+    } by {
+      prove world.accounts_for(i)
+    }
+
+    more_flags(approvals, world.supporters(token.generation))
+  }
+}
+
+pub proof fn safety_means(world: World) {
+  require world.is_safe()
+  claim every paddy, controller in world.controllers {
+    if controller.role is :watering(_) {
+      controller.memory.latest == world.newest and world.newest.holder == paddy
+    }
+  } by {
+    if controller.role is :watering(_) { only_newest_waters(world, paddy) }
+  }
+
+  claim every message in world.sent {
+    if message is :pass(token) { token <= world.newest }
+  } by {
+    prove world.bears_out(message)
+  }
+}
+
+// A new generation takes over only with a majority's support, and while nobody is watering.
+pub proof fn takeover_is_approved(world: World, next: World, step: Step) {
+  require world.is_safe(), world.steps_to(next, step)
+  claim if next.newest.generation != world.newest.generation {
+    is_majority(world.supporters(next.newest.generation))
+      and every controller in world.controllers { controller.role is not :watering(_) }
+  }
+
+  if next.newest.generation == world.newest.generation { return }
+  prove world.accounts_for(step.before.paddy)
+  safety_means(world)
+  prove step.before.role is :proposing(_)
+  replacement_has_support(world, next, step, next.newest)
+  replacement_kills_newest(world, next, step, next.newest)
+  prove every paddy, controller in world.controllers { controller.role is not :watering(_) } by {
+    if controller.role is :watering(_) { only_newest_waters(world, paddy) }
+  }
+}
+
+pub proof fn starts_safe(world: World) {
+  require world.controllers.size > 0,
+    world.newest == first_token,
+    world.sent == [:pass(first_token)]
+  require every paddy, controller in world.controllers {
+    controller.paddy == paddy
+      and controller.plan.paddies == world.controllers.size
+      and is_new(controller)
+  }
+
+  claim world.is_safe()
+
+  prove every paddy in 0..world.controllers.size { world.accounts_for(paddy) }
+  prove every flag in world.promisers(first_token.generation) { flag }
+  prove world.is_issued(first_token.generation)
+}
