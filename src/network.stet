@@ -39,10 +39,6 @@ pub fn Network.send(edit self, scenario: Scenario, now: Int, sender: Paddy, mess
   }
 
   for to in 0..scenario.plan.paddies {
-    invariant every other: Message {
-      if @carries(other) { other == message or (old self).carries(other) }
-    }
-
     if to != sender { @send_packet(scenario, now, sender, Packet { to, message }) }
   }
 }

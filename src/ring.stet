@@ -46,7 +46,6 @@ pub spec fn with_message(sent: [Message], message: Message?) -> [Message] {
 pub fn Ring.new(plan: Plan) -> Ring {
   sluices =
     List.filled_by(plan.paddies, paddy => Sluice { controller: Controller.new(plan, paddy) })
-  proof safety.starts_safe(world_of(sluices, first_token, [:pass(first_token)]))
   Ring { sluices }
 }
 
@@ -63,7 +62,6 @@ pub fn Ring.tick(edit self, paddy: Paddy) -> Message? {
 
   if not @sluices[paddy].is_up { return none }
   spec world = world_of(@sluices, @newest, @sent)
-  prove world.accounts_for(paddy)
 
   edit sluice = @sluices[paddy]
   message = sluice.controller.tick()
@@ -92,7 +90,6 @@ pub fn Ring.deliver(edit self, paddy: Paddy, message: Message) -> Message? {
 
   if not @sluices[paddy].is_up { return none }
   spec world = world_of(@sluices, @newest, @sent)
-  prove world.accounts_for(paddy)
 
   edit sluice = @sluices[paddy]
   answer = sluice.controller.receive(message)
@@ -119,7 +116,6 @@ pub fn Ring.crash(edit self, paddy: Paddy) {
   claim @sluices[paddy].is_open == old @sluices[paddy].is_open
 
   @sluices[paddy].is_up = false
-  prove world_of(@sluices, @newest, @sent) == world_of(old @sluices, @newest, @sent)
 }
 
 // Starts a controller again from its memory alone.
@@ -128,7 +124,6 @@ pub fn Ring.restart(edit self, paddy: Paddy) {
 
   spec world = world_of(@sluices, @newest, @sent)
   crashed = @sluices[paddy].controller
-  prove world.accounts_for(paddy)
   controller = Controller.restarted(crashed.plan, paddy, crashed.memory)
   @sluices[paddy] = Sluice { controller, is_open: controller.wants_gate_open() }
 

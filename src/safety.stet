@@ -1,9 +1,9 @@
 // Why two gates are never open at once: every token but the newest is dead, and a gate opens only
 // for a token that isn't. This module says so exactly, and proves that each allowed step keeps it
 // so.
-import ./conduct { Step, is_holding, is_majority, is_new, is_well_formed }
+import ./conduct { Step, is_holding, is_majority, is_well_formed }
 import ./controller { Controller }
-import ./messages { Generation, Message, Token, first_token }
+import ./messages { Generation, Message, Token }
 
 part proofs/safety
 
