@@ -17,3 +17,19 @@
 4. A replaced token that turns up late opens nothing.
 5. Once faults clear, every paddy gets its turn again.
 6. The report accounts for every second: who was drawing, or why nobody was.
+
+## Other rules
+- Time passes in whole seconds. A message takes one, so an ordinary handover pauses for three.
+- Paddy 1 starts with the token.
+- A majority is more than half of all the paddies, up or down. With two paddies, it takes both.
+- A paddy that's skipped, or whose turn a fault cuts short, waits for the next lap.
+- A replacement goes to the next paddy after the latest known turn that approved. The proposer gives
+  the one that's next in line 15 seconds from the proposal to answer.
+- A slow proposer may make a token after a later proposal has already won. That token replaces
+  nothing and opens nothing, and isn't reported.
+- `--faults-until` stops new random faults. Delays and crashes that have begun run their course, and
+  `--crash` and `--cut` happen whenever they're set for.
+- Outages of one paddy that overlap or touch count as one.
+- A cut loses what's sent during it. A message that was already on its way still arrives.
+- A message to a controller that's down is dropped, but isn't counted as lost by the network.
+- A run has to fit in memory. One with too many paddies stops with exit code 102.
