@@ -39,15 +39,36 @@ test "a seed repeats its run, and another gives a different one" with scenarios 
   })
 }
 
+// In three seconds, the first paddy announces its turn to the two others, and those that hear
+// answer.
+test "each fault of the network is counted under its own name" with scenarios {
+  (fault, counts) = each(
+    ("--loss 100", "2 sent, 2 lost, 0 delayed, 0 repeated"),
+    ("--late 100", "4 sent, 0 lost, 4 delayed, 0 repeated"),
+    ("--repeat 100", "6 sent, 0 lost, 0 delayed, 6 repeated"),
+  )
+  with_tool(() => {
+    result = run_command("--paddies 3 --for 3s --max-delay 1s {fault}")
+    expect result.stdout.ends_with("Messages: {counts}\n")
+  })
+}
+
 test "an option that's out of range is refused" with scenarios {
   (arguments, message) = each(
     ("--paddies 0", "--paddies: has to be at least 1"),
     ("--paddies 9223372036854775807", "--paddies: is too large"),
     ("--loss 101", "--loss: has to be from 0 to 100"),
+    ("--late 101", "--late: has to be from 0 to 100"),
+    ("--repeat -1", "--repeat: has to be from 0 to 100"),
+    ("--max-delay 0s", "--max-delay: has to be whole seconds"),
+    ("--max-downtime 0s", "--max-downtime: has to be whole seconds"),
+    ("--crash-every 0s", "--crash-every: has to be whole seconds"),
     ("--turn 0s", "--turn: has to be whole seconds"),
     ("--crash 6@1m+1m", "--crash names a paddy that isn't on the canal"),
     ("--cut 6@1m+1m", "--cut names a paddy that isn't on the canal"),
     ("--crash 0@1m+1m", "has to be PADDY@START+LENGTH"),
+    ("--crash 1", "has to be PADDY@START+LENGTH"),
+    ("--crash 1@1500ms+1m", "has to be PADDY@START+LENGTH"),
     ("--crash 1@1m", "has to be PADDY@START+LENGTH"),
     ("--crash 1@-1m+5m", "has to be PADDY@START+LENGTH"),
     ("--cut 1@1m+0s", "has to be PADDY@START+LENGTH"),

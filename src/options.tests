@@ -1,0 +1,47 @@
+fn scenario_of(arguments: Str) -> Scenario {
+  cli.parse<Options>("paddy-ring", arguments.words().list()).scenario()
+}
+
+test "with no options, five paddies share a calm hour" {
+  expect scenario_of("") == Scenario {
+    plan: Plan { paddies: 5, turn_seconds: 600 },
+    seconds: 3600,
+    seed: 1,
+    faults: Faults {
+      loss: 0,
+      late: 0,
+      repeat: 0,
+      max_delay: 60,
+      crash_every: none,
+      max_downtime: 600,
+      until: none,
+    },
+    crashes: [],
+    cuts: [],
+  }
+}
+
+// No two values are alike, and none is a default, so an option can't be swapped or ignored.
+test "each option sets its own part of the scenario" {
+  arguments = """
+    --paddies 7 --turn 2m --for 3h --seed -4 --loss 11 --late 12 --repeat 13 --max-delay 14s
+    --crash-every 15m --max-downtime 16s --faults-until 2h
+    --crash 7@1m+5s --crash 1@0s+1h --cut 3@20s+1m30s
+    """
+  expect scenario_of(arguments) == Scenario {
+    plan: Plan { paddies: 7, turn_seconds: 120 },
+    seconds: 10_800,
+    seed: -4,
+    faults: Faults {
+      loss: 11,
+      late: 12,
+      repeat: 13,
+      max_delay: 14,
+      crash_every: 900,
+      max_downtime: 16,
+      until: 7200,
+    },
+    crashes: [Outage { paddy: 6, start: 60, end: 65 }, Outage { paddy: 0, start: 0, end: 3600 }],
+    cuts: [Outage { paddy: 2, start: 20, end: 110 }],
+  }
+}
