@@ -1,5 +1,5 @@
 import ./controller { Plan }
-import ./messages { first_token }
+import ./messages { Token, first_token }
 import ./scenario { Faults, Outage }
 
 const calm = Scenario { plan: Plan { paddies: 4, turn_seconds: 1 }, seconds: 1 }
@@ -45,5 +45,63 @@ test "a controller that's cut off reaches only itself" {
 
   sender_cut = Scenario { ..calm, cuts: [Outage { paddy: 1, start: 0, end: 1 }] }
   expect arrivals_of(:announce(first_token), sender_cut).is_empty()
-  expect arrivals_of(:pass(messages.Token { ..first_token, holder: 1 }), sender_cut) == [(1, 1)]
+  expect arrivals_of(:pass(Token { ..first_token, holder: 1 }), sender_cut) == [(1, 1)]
+}
+
+test "a cut loses what's sent during it, but not what was already on its way" {
+  (start, end, arrivals) = each((0, 1, 0), (1, 50, 1), (-50, 0, 1))
+  scenario = Scenario { ..calm, cuts: [Outage { paddy: each(0, 1), start, end }] }
+  expect arrivals_of(:pass(first_token), scenario).size == arrivals
+}
+
+// Sends that many different messages at once. Returns the times that each arrives, and the counts.
+fn burst(messages: Size, faults: Faults, seed: Int) -> (List<List<Int>>, Traffic) {
+  scenario = Scenario { ..calm, faults }
+  var network = Network.new(random.new(seed)), times = List.filled(messages, List<Int>())
+  for turn in 0..messages {
+    network.send(scenario, 0, 1, :pass(Token { ..first_token, turn }))
+  }
+
+  for now in 0..=latency + 2 * faults.max_delay {
+    for packet in network.take_arrivals(now) {
+      :pass(token) = packet.message else panic("the message was altered")
+      times[token.turn].push(now)
+    }
+  }
+
+  expect network.arrivals.is_empty()
+  (times, network.traffic)
+}
+
+type Short = Int where 1 <= it <= 100
+
+test "the counts are what happened to the messages" (
+  chances: (Percent, Percent, Percent),
+  max_delay: Short,
+  seed: Int,
+) {
+  (loss, late, repeat) = chances
+  (times, traffic) = burst(100, Faults { loss, late, repeat, max_delay }, seed)
+  expect traffic == Traffic {
+    sent: 100,
+    lost: times.count(arrivals => arrivals.is_empty()),
+    delayed: times.count(arrivals => arrivals.first() is some(first) and first > latency),
+    repeated: times.count(arrivals => arrivals.size == 2),
+  }
+}
+
+test "each fault strikes as often as it's asked to, and never if it isn't" {
+  expect burst(10_000, Faults {}, 1).1 == Traffic { sent: 10_000 }
+  expect burst(10_000, Faults { loss: 100 }, 1).1 == Traffic { sent: 10_000, lost: 10_000 }
+
+  // Only the 5,000 that aren't lost can be delayed or repeated. Each range is about three standard
+  // deviations either way.
+  (_, traffic) = burst(10_000, Faults { loss: 50, late: 20, repeat: 10 }, 1)
+  expect traffic is Traffic { lost: 4850..=5150, delayed: 910..=1090, repeated: 435..=565, .. }
+}
+
+test "a delay, and the wait for a repeat, take from one second to the longest allowed" {
+  (times, _) = burst(1000, Faults { late: 100, repeat: 100, max_delay: 4 }, 1)
+  expect Set.of(times.map(arrivals => arrivals[0] - latency)) == Set.of([1, 2, 3, 4])
+  expect Set.of(times.map(arrivals => arrivals[1] - arrivals[0])) == Set.of([1, 2, 3, 4])
 }

@@ -44,6 +44,80 @@ test "overlapping crashes make one outage, and the token is replaced after it" {
   expect after.turns == [1] and after.events is [:restarted(0), :replaced(_, 5, 0)]
 }
 
+fn Simulation.timed_events(edit self, seconds: Int) -> List<(Int, Event)> {
+  var events = List<(Int, Event)>()
+  for _ in 0..seconds {
+    now = @now
+    for event in @step() { events.push((now, event)) }
+  }
+
+  events
+}
+
+test "scripted outages that touch count as one, and happen after the random faults end" {
+  outages = [Outage { paddy: 3, start: 5, end: 8 }, Outage { paddy: 3, start: 8, end: 12 }]
+  faults = Faults { until: 2 }
+  expect Simulation.new(Scenario { ..calm, faults, crashes: outages }).timed_events(20)
+    == [(2, :faults_ended), (5, :crashed(3)), (12, :restarted(3))]
+  expect Simulation.new(Scenario { ..calm, faults, cuts: outages }).timed_events(20)
+    == [(2, :faults_ended), (5, :cut_off(3)), (12, :reconnected(3))]
+}
+
+test "a message to a controller that's down isn't counted as lost" {
+  var simulation =
+    Simulation.new(Scenario { ..calm, crashes: [Outage { paddy: 3, start: 0, end: 9 }] })
+  _ = simulation.run_for(2)
+
+  // Four paddies are told of the first turn, and three answer.
+  expect simulation.network.traffic == network.Traffic { sent: 7 }
+}
+
+// Returns the crashes that have ended in that time.
+fn random_crashes(faults: Faults, seconds: Int) -> List<Outage> {
+  var crashed_at = Map<Paddy, Int>(), outages = List<Outage>()
+  for (now, event) in Simulation.new(Scenario { ..calm, faults }).timed_events(seconds) {
+    if event is :crashed(paddy) { crashed_at[paddy] = now }
+    if event is :restarted(paddy) {
+      start = crashed_at.swap_remove(paddy) else panic("it restarted without a crash")
+      outages.push(Outage { paddy, start, end: now })
+    }
+  }
+
+  outages
+}
+
+test "random crashes come as often as asked, and last from one second to the longest allowed" {
+  outages = random_crashes(Faults { crash_every: 48, max_downtime: 4 }, 10_000)
+  expect Set.of(outages.map(outage => outage.end - outage.start)) == Set.of([1, 2, 3, 4])
+
+  // Each paddy crashes about every 50 seconds. The range is three standard deviations either way.
+  for paddy in 0..5 {
+    expect outages.count(outage => outage.paddy == paddy) is 160..=240
+  }
+}
+
+test "when the random faults end, no crash begins, and those that have begun run their course" {
+  faults = Faults { crash_every: 5, max_downtime: 50 }
+  begun = random_crashes(faults, 300).filter(outage => outage.start < 100)
+  expect begun.any(outage => outage.end > 101)
+  expect random_crashes(Faults { ..faults, until: 100 }, 300) == begun
+}
+
+test "the network's faults don't change when controllers crash" {
+  faults = Faults { crash_every: 50, max_downtime: 20 }
+  expect random_crashes(Faults { ..faults, loss: 30, late: 30, repeat: 30 }, 500)
+    == random_crashes(faults, 500)
+}
+
+test "the seed decides both the crashes and the network's faults" {
+  faults = each(Faults { crash_every: 50 }, Faults { loss: 50 })
+  var first = Simulation.new(Scenario { ..calm, faults, seed: 1 })
+  var second = Simulation.new(Scenario { ..calm, faults, seed: 2 })
+  _ = first.run_for(500)
+  _ = second.run_for(500)
+  expect first.network.traffic != second.network.traffic
+}
+
 type FewPaddies = Int where 1 <= it <= 7
 type Short = Int where 1 <= it <= 100
 
