@@ -39,6 +39,8 @@ pub spec fn world_of(sluices: [Sluice], newest: Token, sent: [Message]) -> World
   World { controllers: sluices.map(sluice => sluice.controller), newest, sent }
 }
 
+pub spec fn Ring.world(self) -> World { world_of(@sluices, @newest, @sent) }
+
 pub spec fn with_message(sent: [Message], message: Message?) -> [Message] {
   if message is some(added) { sent + [added] } else { sent }
 }
@@ -56,9 +58,26 @@ pub fn Ring.tick(edit self, paddy: Paddy) -> Message? {
 
   // The token is replaced only when a majority has said yes, and every gate is shut.
   claim if @newest.generation != old @newest.generation {
-    is_majority(world_of(old @sluices, old @newest, old @sent).supporters(@newest.generation))
+    is_majority((old self).world().supporters(@newest.generation))
       and every sluice in old @sluices { not sluice.is_open }
   }
+
+  // Silence confirms nothing. The paddies that the proposer counts really said yes, and so did the
+  // one whose gate could be open, which is the one that the proposer was waiting for.
+  claim if @newest.generation != old @newest.generation {
+    old @sluices[paddy].controller.role is :proposing(poll)
+      and @newest.generation.issuer == paddy
+      and poll.approvals.count()
+        <= (old self).world().supporters(@newest.generation).count(flag => flag)
+      and (old self).world().is_confirmed_by(poll.latest.holder, @newest.generation)
+  }
+
+  // A proposer says yes by proposing, and its gate is shut when it does.
+  claim if result is some(:propose(generation)) {
+    generation.issuer == paddy and not @sluices[paddy].is_open
+  }
+
+  claim result is not some(:approve(_, _, _))
 
   if not @sluices[paddy].is_up { return none }
   spec world = world_of(@sluices, @newest, @sent)
@@ -87,6 +106,11 @@ pub fn Ring.tick(edit self, paddy: Paddy) -> Message? {
 pub fn Ring.deliver(edit self, paddy: Paddy, message: Message) -> Message? {
   proved require @sent.has(message)
   claim @sent == with_message(old @sent, result) and @newest == old @newest
+
+  // A paddy approves only in its own name, only the proposal that it heard, and with its gate shut.
+  claim if result is some(:approve(generation, by, _)) {
+    by == paddy and message == :propose(generation) and not @sluices[paddy].is_open
+  }
 
   if not @sluices[paddy].is_up { return none }
   spec world = world_of(@sluices, @newest, @sent)

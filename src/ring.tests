@@ -9,6 +9,7 @@ type Bench {
   holding: List<Token?>,         // The token that each paddy last announced.
   used: Set<Token> = Set(),      // The tokens that have opened a gate.
   current: Token = first_token,  // The first token of the latest generation.
+  newest: Token = first_token,   // The latest token that was passed.
   turns: List<Paddy> = [],
 }
 
@@ -34,12 +35,15 @@ fn Bench.record(edit self, paddy: Paddy, was_open: Bool, message: Message?) {
     @check_replacement(token)
   }
 
+  if message is some(:pass(token)) and token > @newest { @newest = token }
+  if message is some(:approve(_, _, _) | :propose(_)) { expect not @ring.sluices[paddy].is_open }
   if message is some(sent) { @sent.push(sent) }
 }
 
 fn Bench.check_replacement(edit self, token: Token) {
-  var approvers = Set.of([token.generation.issuer])
+  var approvers = Set.of([token.generation.issuer]), witnesses = Set.of([@newest.holder])
   for message in @sent {
+    if message is :witness(seen, by) and seen == @newest { witnesses.add(by) }
     if message is :approve(generation, by, _) and generation == token.generation {
       approvers.add(by)
     }
@@ -47,6 +51,9 @@ fn Bench.check_replacement(edit self, token: Token) {
 
   expect 2 * approvers.size > @ring.sluices.size
   expect @ring.sluices.all(sluice => not sluice.is_open)
+
+  // If the old token had the witnesses to open a gate, that gate's own controller has answered.
+  if 2 * witnesses.size > @ring.sluices.size { expect approvers.has(@newest.holder) }
   @current = token
 }
 

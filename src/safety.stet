@@ -76,6 +76,13 @@ pub spec fn World.supporters(self, generation: Generation) -> [Bool] {
   @controllers.map(controller => @said_yes(controller.paddy, generation))
 }
 
+// The paddy said yes to this very generation, and no other paddy's gate could be open or still open
+// under the newest token: either it's that token's holder, or the token can never get its
+// witnesses.
+pub spec fn World.is_confirmed_by(self, paddy: Int, generation: Generation) -> Bool {
+  @said_yes(paddy, generation) and (paddy == @newest.holder or is_majority(@refusers(@newest)))
+}
+
 // The paddy has given up the earlier generations, and took no part in any turn of theirs after
 // `latest`.
 pub spec fn World.has_approved(self, paddy: Int, generation: Generation, latest: Token) -> Bool {

@@ -41,6 +41,8 @@ proof fn replacement_kills_newest(world: World, next: World, step: Step, token: 
   require step.sent == :pass(token), step.before.role is :proposing(_), token > world.newest
   claim world.is_dead(world.newest) and token.generation > world.newest.generation
   claim is_majority(world.promisers(token.generation))
+  claim step.before.role is :proposing(poll)
+    and world.is_confirmed_by(poll.latest.holder, token.generation)
 
   prove world.accounts_for(step.before.paddy)
 
@@ -139,6 +141,8 @@ proof fn replacement_has_support(world: World, next: World, step: Step, token: T
   require world.is_safe(), world.steps_to(next, step)
   require step.sent == :pass(token), step.before.role is :proposing(_)
   claim is_majority(world.supporters(token.generation))
+  claim step.before.role is :proposing(poll)
+    and poll.approvals.count() <= world.supporters(token.generation).count(flag => flag)
 
   if step.before.role is :proposing(poll) {
     approvals = poll.approvals.answered
@@ -162,12 +166,19 @@ pub proof fn safety_means(world: World) {
   }
 }
 
-// A new generation takes over only with a majority's support, and while nobody is watering.
+// A new generation takes over only with a majority's support and the one confirmation that matters,
+// and while nobody is watering.
 pub proof fn takeover_is_approved(world: World, next: World, step: Step) {
   require world.is_safe(), world.steps_to(next, step)
   claim if next.newest.generation != world.newest.generation {
     is_majority(world.supporters(next.newest.generation))
       and every controller in world.controllers { controller.role is not :watering(_) }
+  }
+
+  claim if next.newest.generation != world.newest.generation {
+    step.before.role is :proposing(poll)
+      and poll.approvals.count() <= world.supporters(next.newest.generation).count(flag => flag)
+      and world.is_confirmed_by(poll.latest.holder, next.newest.generation)
   }
 
   if next.newest.generation == world.newest.generation { return }
