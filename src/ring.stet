@@ -56,6 +56,10 @@ pub fn Ring.tick(edit self, paddy: Paddy) -> Message? {
   claim @sent == with_message(old @sent, result)
   claim @newest >= old @newest
 
+  // A token that a proposer makes is either a replacement, or is already out of date.
+  claim (@newest.generation != old @newest.generation)
+    == (old @sluices[paddy].controller.role is :proposing(_) and result == :pass(@newest))
+
   // The token is replaced only when a majority has said yes, and every gate is shut.
   claim if @newest.generation != old @newest.generation {
     is_majority((old self).world().supporters(@newest.generation))

@@ -37,11 +37,24 @@ pub fn Simulation.new(take scenario: Scenario) -> Simulation {
   }
 }
 
+// Each gate that's reported as confirmed did answer that very proposal.
+pub spec fn confirmations_are_real(events: [Event], ring: Ring) -> Bool {
+  every event in events {
+    if event is :replaced(token, _, confirmed) {
+      ring.world().said_yes(confirmed, token.generation)
+    }
+  }
+}
+
 // Simulates one second, and returns what happened in it.
 pub fn Simulation.step(edit self) -> List<Event> {
+  claim confirmations_are_real(result, @ring)
+
   var events = List<Event>()
   if @scenario.faults.until == @now { events.push(:faults_ended) }
   for paddy in 0..@scenario.plan.paddies {
+    invariant every event in events { event is not :replaced(_, _, _) }
+
     if @crash_or_restart(paddy) is some(event) { events.push(event) }
     if @link_change(paddy) is some(event) { events.push(event) }
   }
@@ -53,6 +66,8 @@ pub fn Simulation.step(edit self) -> List<Event> {
   }
 
   for paddy in 0..@scenario.plan.paddies {
+    invariant confirmations_are_real(events, @ring)
+
     if @tick(paddy) is some(event) { events.push(event) }
   }
 
@@ -89,6 +104,20 @@ fn Simulation.link_change(self, paddy: Paddy) -> Event? {
 }
 
 fn Simulation.tick(edit self, paddy: Paddy) -> Event? {
+  // Every replacement is reported, and nothing else is reported as one.
+  claim (result is some(:replaced(_, _, _)))
+    == (@ring.newest.generation != old @ring.newest.generation)
+
+  // What's reported of it had really happened before the token was made.
+  claim if result is some(:replaced(token, approvals, confirmed)) {
+    before = (old self).ring.world()
+    token == @ring.newest
+      and token.generation.issuer == paddy
+      and 2 * approvals > before.controllers.size
+      and approvals <= before.supporters(token.generation).count(flag => flag)
+      and before.is_confirmed_by(confirmed, token.generation)
+  }
+
   role = @ring.sluices[paddy].controller.role
   message = try @ring.tick(paddy)
   @network.send(@scenario, @now, paddy, message)

@@ -1,4 +1,5 @@
 import ./controller { Plan }
+import ./messages { Generation }
 import ./scenario { Faults, Outage, Percent }
 
 const calm = Scenario { plan: Plan { paddies: 5, turn_seconds: 20 }, seconds: 1 }
@@ -52,6 +53,34 @@ fn Simulation.timed_events(edit self, seconds: Int) -> List<(Int, Event)> {
   }
 
   events
+}
+
+// The first paddy loses the token. The next three each miss the others' proposals. The third wins a
+// majority and waits for the second, but is cut off while the fourth wins a later one.
+const rivals = Scenario {
+  ..calm,
+  crashes: [Outage { paddy: 0, start: 10, end: 15 }],
+  cuts: [
+    Outage { paddy: 1, start: 30, end: 47 },
+    Outage { paddy: 2, start: 46, end: 70 },
+    Outage { paddy: 3, start: 30, end: 47 },
+  ],
+}
+
+test "a slow proposer's token isn't reported as a replacement, and opens nothing" {
+  var simulation = Simulation.new(rivals)
+  winner = Token { generation: Generation { round: 1, issuer: 3 }, turn: 1, holder: 1 }
+  expect simulation.run_for(58).events.filter(event => event is :replaced(_, _, _))
+    == [:replaced(winner, 4, 0)]
+
+  // The third paddy makes its token now, and takes it, while the second is watering.
+  expect simulation.run_for(12) == Observed {}
+  slow = simulation.ring.sluices[2].controller
+  expect slow.role is :asking(_) and slow.memory.latest.generation.issuer == 2
+  expect simulation.ring.drawing() == 1
+
+  expect simulation.run_for(10) == Observed { turns: [2], events: [:reconnected(2)] }
+  expect simulation.ring.sluices[2].controller.memory.latest.generation == winner.generation
 }
 
 test "scripted outages that touch count as one, and happen after the random faults end" {
