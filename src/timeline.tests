@@ -1,5 +1,7 @@
 import ./controller { Plan }
+import ./messages { Generation, Token }
 import ./scenario { Faults, Outage, Percent }
+import ./status { Reason }
 
 // With no faults, the first paddy waters from 2 to 22, and the second from 25 to 45.
 const calm = Scenario { plan: Plan { paddies: 5, turn_seconds: 20 }, seconds: 200 }
@@ -50,6 +52,27 @@ test "nobody waters while most controllers are down" {
     == [:paused(:too_few_up), :paused(:unwitnessed(1))]
 }
 
+test "half of the controllers are too few, and one more is enough" {
+  even = Scenario { ..calm, plan: Plan { paddies: 4, turn_seconds: 20 } }
+  expect between_turns(Scenario { ..even, crashes: [outage(2, 10, 100), outage(3, 10, 100)] })
+    == [:paused(:too_few_up), :paused(:unwitnessed(1))]
+  expect between_turns(Scenario { ..even, crashes: [outage(3, 10, 100)] })
+    == [:paused(:handover(1))]
+}
+
+// The token is lost, and three paddies propose in turn. The second has a majority but is cut off,
+// and the third replaces the token at 53. That token's holder crashes while the second still waits.
+test "of rival proposers, the best supported is named, until its proposal is overtaken" {
+  crashes = [outage(0, 10, 15), outage(1, 54, 200)]
+  cuts = [outage(1, 30, 47), outage(2, 46, 70), outage(3, 30, 47)]
+  spans = Timeline.of(Scenario { ..calm, seconds: 60, crashes, cuts }).spans
+  expect spans.last_items(3) == [
+    Span { start: 45, end: 53, status: :paused(:voting(2)) },
+    Span { start: 53, end: 54, status: :paused(:handover(1)) },
+    Span { start: 54, end: 60, status: :paused(:holder_down(1)) },
+  ]
+}
+
 test "a vote whose proposer crashes is taken up by another" {
   statuses = between_turns(Scenario { ..calm, crashes: [outage(1, 10, 200), outage(0, 54, 55)] })
   expect statuses[..3] == [:paused(:holder_down(1)), :paused(:voting(0)), :paused(:holder_down(1))]
@@ -74,4 +97,114 @@ test "the spans cover every second, and agree with the gates" (seed: Int, loss: 
   }
 
   expect simulation.now == 1000
+}
+
+// Watches a run, and remembers what it takes to judge a reason. It shares no code with status.stet.
+type Onlooker {
+  simulation: Simulation,
+  token_age: Int = -1,
+  dropped_tokens: Set<Token> = Set(),          // Their holders crashed while they held them.
+  dropped_proposals: Set<Generation> = Set(),  // Their proposers crashed during the vote.
+}
+
+fn Onlooker.watch_second(edit self) {
+  token = @simulation.ring.newest
+  for event in @simulation.step() {
+    :crashed(paddy) = event else continue
+    crashed = @simulation.ring.sluices[paddy].controller
+    if crashed.role is :asking(_) | :watering(_) { @dropped_tokens.add(crashed.memory.latest) }
+    if crashed.role is :proposing(_) { @dropped_proposals.add(crashed.memory.promised) }
+  }
+
+  @token_age = if @simulation.ring.newest == token { @token_age + 1 } else { 0 }
+}
+
+fn is_most(flags: [Bool]) -> Bool { flags.count(it => it) > flags.count(it => not it) }
+
+// Returns who has approved this paddy's proposal, if it's up and no token has overtaken that.
+fn Onlooker.approvals(self, paddy: Int) -> List<Bool>? {
+  sluice = @simulation.ring.sluices[paddy]
+  :proposing(poll) = sluice.controller.role else return none
+  is_overtaken = sluice.controller.memory.promised <= @simulation.ring.newest.generation
+  if sluice.is_up and not is_overtaken { poll.approvals.answered } else { none }
+}
+
+fn Onlooker.believes(self, reason: Reason) -> Bool {
+  sluices = @simulation.ring.sluices
+  if not is_most(sluices.map(sluice => sluice.is_up)) { return reason == :too_few_up }
+
+  token = @simulation.ring.newest
+  holder = sluices[token.holder]
+  promises = sluices.map(sluice => sluice.controller.memory.promised)
+  is_usable = holder.is_up
+    and not @dropped_tokens.has(token)
+    and promises[token.holder] <= token.generation
+    and is_most(promises.map(promised => promised <= token.generation))
+  match reason {
+    :too_few_up => false
+    :handover(to) => to == token.holder and is_usable and @token_age < 3
+    :token_late(to) => to == token.holder
+      and is_usable
+      and @token_age >= 3
+      and holder.controller.memory.latest < token
+    :unwitnessed(paddy) => paddy == token.holder
+      and is_usable
+      and @token_age >= 3
+      and holder.controller.memory.latest == token
+      and holder.controller.role is :asking(witnesses)
+      and not is_most(witnesses.answered)
+    :holder_down(paddy) => paddy == token.holder and not holder.is_up
+    :lost_in_crash(paddy) => paddy == token.holder and @dropped_tokens.has(token)
+    :voting(proposer) => not is_usable and @approvals(proposer) is not none
+    :unconfirmed(proposer, gate) => not is_usable
+      and @approvals(proposer) is some(approvals)
+      and is_most(approvals)
+      and not approvals[gate]
+      and sluices[proposer].controller.role is :proposing(poll)
+      and gate == poll.latest.holder
+    :proposer_crashed =>
+      promises.max() is some(last) and last > token.generation and @dropped_proposals.has(last)
+  }
+}
+
+// Checks each pause of a faulty run, and returns the reasons that were given.
+fn checked_reasons(paddies: Int, loss: Percent, seed: Int) -> List<Reason> {
+  faults = Faults { loss, repeat: 10, late: 20, max_delay: 30, crash_every: 100, max_downtime: 30 }
+  scenario = Scenario { plan: Plan { paddies, turn_seconds: 5 }, seconds: 2000, seed, faults }
+  var onlooker = Onlooker { simulation: Simulation.new(scenario) }, reasons = List<Reason>()
+  for span in Timeline.of(scenario).spans {
+    if span.status is :paused(reason) { reasons.push(reason) }
+    for _ in span.start..span.end {
+      onlooker.watch_second()
+      if span.status is :paused(reason) { expect onlooker.believes(reason) }
+    }
+  }
+
+  reasons
+}
+
+type FewPaddies = Int where 1 <= it <= 7
+
+test "each pause's reason is true in every second of it" (
+  paddies: FewPaddies,
+  loss: Percent,
+  seed: Int,
+) {
+  _ = checked_reasons(paddies, loss, seed)
+}
+
+test "those faults bring about every kind of pause" {
+  reasons = Set.of(checked_reasons(4, 20, 1) + checked_reasons(5, 40, 2))
+  kinds: List<Reason> = [
+    :handover(1),
+    :token_late(1),
+    :unwitnessed(1),
+    :too_few_up,
+    :holder_down(1),
+    :lost_in_crash(1),
+    :voting(1),
+    :unconfirmed(1, 0),
+    :proposer_crashed,
+  ]
+  for reason in kinds { expect reasons.has(reason) }
 }
