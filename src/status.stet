@@ -4,6 +4,8 @@ import ./messages { Paddy }
 import ./network { latency }
 import ./ring { Ring }
 
+part truth
+
 // The token, its announcement and the witnesses' answers each take one trip.
 const handover_seconds = 3 * latency
 
@@ -22,11 +24,17 @@ pub type Reason =
 
 // `token_age` is the number of seconds since the newest token was made.
 pub fn status_of(ring: Ring, token_age: Int) -> Status {
+  claim result.is_true_of(ring, token_age)
+
   paddy = ring.drawing() else return :paused(pause_reason(ring, token_age))
   if ring.sluices[paddy].is_up { :watering(paddy) } else { :left_open(paddy) }
 }
 
 fn pause_reason(ring: Ring, token_age: Int) -> Reason {
+  proved require every sluice in ring.sluices { not sluice.is_open }
+  claim (result == :too_few_up) == not is_majority(ring.sluices.map(sluice => sluice.is_up))
+  claim result.is_true_of(ring, token_age)
+
   if 2 * ring.sluices.count(sluice => sluice.is_up) <= ring.sluices.size { return :too_few_up }
 
   token = ring.newest
@@ -53,6 +61,8 @@ fn pause_reason(ring: Ring, token_age: Int) -> Reason {
 
 // Whether the newest token's holder, or too many of its witnesses, have agreed to replace it.
 fn is_given_up(ring: Ring) -> Bool {
+  claim result == is_renounced(ring)
+
   has_moved_on =
     ring.sluices.map(sluice => sluice.controller.memory.promised > ring.newest.generation)
   has_moved_on[ring.newest.holder] or 2 * has_moved_on.count(it => it) >= ring.sluices.size
@@ -62,8 +72,21 @@ data Proposal { proposer: Paddy, poll: Poll }
 
 // Of the running controllers that want to replace the newest token, finds the best supported.
 fn leading_proposal(ring: Ring) -> Proposal? {
+  claim if result is some(leader) {
+    leading_poll(ring, leader.proposer) == leader.poll
+  } else {
+    every paddy in 0..ring.sluices.size { running_poll(ring, paddy) is none }
+  }
+
   var proposals = List<Proposal>()
   for proposer, sluice in ring.sluices {
+    invariant every proposal in proposals { running_poll(ring, proposal.proposer) == proposal.poll }
+    invariant every paddy in 0..proposer {
+      if running_poll(ring, paddy) is some(poll) {
+        any proposal in proposals { proposal.poll == poll }
+      }
+    }
+
     is_current = sluice.is_up and sluice.controller.memory.promised > ring.newest.generation
     if is_current and sluice.controller.role is :proposing(poll) {
       proposals.push(Proposal { proposer, poll })

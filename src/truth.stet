@@ -1,0 +1,86 @@
+// What each status tells the reader of a report, stated apart from the code that chooses one.
+part of status
+
+import ./conduct { is_holding, is_majority }
+
+pub spec fn Status.is_true_of(self, ring: Ring, token_age: Int) -> Bool {
+  match self {
+    :watering(paddy) => ring.sluices.get(paddy) is some(sluice) and sluice.is_open and sluice.is_up
+    :left_open(paddy) =>
+      ring.sluices.get(paddy) is some(sluice) and sluice.is_open and not sluice.is_up
+    :paused(reason) => (every sluice in ring.sluices { not sluice.is_open })
+      and (reason == :too_few_up) == not is_majority(ring.sluices.map(sluice => sluice.is_up))
+      and reason.is_true_of(ring, token_age)
+  }
+}
+
+pub spec fn Reason.is_true_of(self, ring: Ring, token_age: Int) -> Bool {
+  if self is :too_few_up { return true }
+  token = ring.newest
+  holder = ring.sluices.get(token.holder) else return false
+  has_taken = holder.controller.memory.latest == token
+  is_voting = any paddy in 0..ring.sluices.size { running_poll(ring, paddy) is not none }
+  match self {
+    :too_few_up => true
+    :handover(to) => to == token.holder and is_usable(ring) and token_age < 3
+    :token_late(to) => to == token.holder and is_usable(ring) and token_age >= 3 and not has_taken
+    :unwitnessed(paddy) =>
+      paddy == token.holder and is_usable(ring) and token_age >= 3 and has_taken
+    :holder_down(paddy) => paddy == token.holder and not holder.is_up and not is_voting
+    :lost_in_crash(paddy) => paddy == token.holder
+      and holder.is_up
+      and has_taken
+      and not is_holding(holder.controller)
+      and not is_renounced(ring)
+      and not is_voting
+    :voting(proposer) => not is_usable(ring)
+      and leading_poll(ring, proposer) is some(poll)
+      and not lacks_only_confirmation(poll)
+    :unconfirmed(proposer, gate) => not is_usable(ring)
+      and leading_poll(ring, proposer) is some(poll)
+      and lacks_only_confirmation(poll)
+      and gate == poll.latest.holder
+    :proposer_crashed => holder.is_up and is_renounced(ring) and not is_voting
+  }
+}
+
+// The newest token's holder is up, and either holds it or would take it. It can get its witnesses.
+pub spec fn is_usable(ring: Ring) -> Bool {
+  holder = ring.sluices.get(ring.newest.holder) else return false
+  holder.is_up
+    and (holder.controller.memory.latest != ring.newest or is_holding(holder.controller))
+    and not is_renounced(ring)
+}
+
+// A proposal has won over the newest token's holder, or left no majority that would witness it.
+pub spec fn is_renounced(ring: Ring) -> Bool {
+  moved_on = ring.sluices.map(sluice => sluice.controller.memory.promised > ring.newest.generation)
+  moved_on.get(ring.newest.holder) == true or 2 * moved_on.count(flag => flag) >= ring.sluices.size
+}
+
+// The paddy's poll, if it's up and proposing, and no token has overtaken its proposal.
+pub spec fn running_poll(ring: Ring, paddy: Int) -> Poll? {
+  sluice = try ring.sluices.get(paddy)
+  :proposing(poll) = sluice.controller.role else return none
+  if sluice.is_up and sluice.controller.memory.promised > ring.newest.generation {
+    poll
+  } else {
+    none
+  }
+}
+
+// The same, if no rival has more approvals.
+pub spec fn leading_poll(ring: Ring, paddy: Int) -> Poll? {
+  poll = try running_poll(ring, paddy)
+  is_leading = every rival in 0..ring.sluices.size {
+    if running_poll(ring, rival) is some(other) { approvals_in(other) <= approvals_in(poll) }
+  }
+
+  if is_leading { poll } else { none }
+}
+
+pub spec fn approvals_in(poll: Poll) -> Int { poll.approvals.answered.count(flag => flag) }
+
+pub spec fn lacks_only_confirmation(poll: Poll) -> Bool {
+  is_majority(poll.approvals.answered) and poll.approvals.answered.get(poll.latest.holder) == false
+}
