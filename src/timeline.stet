@@ -9,10 +9,21 @@ pub data Span { start: Int, end: Int, status: Status }
 
 pub data Timeline { spans: List<Span>, events: List<(Int, Event)>, traffic: Traffic }
 
+// The spans follow each other from 0 to `end`, with no gap and no overlap, and none is empty.
+pub spec fn covers_every_second(spans: [Span], end: Int) -> Bool {
+  (spans.last()?.end else 0) == end and every index, span in spans {
+    span.start < span.end and span.start == (if index == 0 { 0 } else { spans[index - 1].end })
+  }
+}
+
 pub fn Timeline.of(scenario: Scenario) -> Timeline {
+  claim covers_every_second(result.spans, scenario.seconds)
+
   var simulation = Simulation.new(scenario), token_made_at = 0
   var spans = List<Span>(), events = List<(Int, Event)>()
   for now in 0..scenario.seconds {
+    invariant covers_every_second(spans, now)
+
     token = simulation.ring.newest
     for event in simulation.step() { events.push((now, event)) }
     if simulation.ring.newest != token { token_made_at = now }
