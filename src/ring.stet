@@ -45,6 +45,14 @@ pub spec fn with_message(sent: [Message], message: Message?) -> [Message] {
   if message is some(added) { sent + [added] } else { sent }
 }
 
+// Only this paddy's sluice may have changed, and not even that if its controller is down.
+pub spec fn only_acted(before: [Sluice], after: [Sluice], paddy: Int) -> Bool {
+  after.size == before.size and every index, sluice in before {
+    after[index].is_up == sluice.is_up
+      and (after[index] == sluice or (index == paddy and sluice.is_up))
+  }
+}
+
 pub fn Ring.new(plan: Plan) -> Ring {
   sluices =
     List.filled_by(plan.paddies, paddy => Sluice { controller: Controller.new(plan, paddy) })
@@ -55,6 +63,7 @@ pub fn Ring.new(plan: Plan) -> Ring {
 pub fn Ring.tick(edit self, paddy: Paddy) -> Message? {
   claim @sent == with_message(old @sent, result)
   claim @newest >= old @newest
+  claim only_acted(old @sluices, @sluices, paddy) and (@sluices[paddy].is_up or result is none)
 
   // A token that a proposer makes is either a replacement, or is already out of date.
   claim (@newest.generation != old @newest.generation)
@@ -110,6 +119,7 @@ pub fn Ring.tick(edit self, paddy: Paddy) -> Message? {
 pub fn Ring.deliver(edit self, paddy: Paddy, message: Message) -> Message? {
   proved require @sent.has(message)
   claim @sent == with_message(old @sent, result) and @newest == old @newest
+  claim only_acted(old @sluices, @sluices, paddy) and (@sluices[paddy].is_up or result is none)
 
   // A paddy approves only in its own name, only the proposal that it heard, and with its gate shut.
   claim if result is some(:approve(generation, by, _)) {
@@ -143,12 +153,22 @@ pub fn Ring.crash(edit self, paddy: Paddy) {
   // The gate stays as it was.
   claim @sluices[paddy].is_open == old @sluices[paddy].is_open
 
+  // The controller goes down, and nothing else changes.
+  claim @sluices
+    == (old @sluices).with_item_at(paddy, Sluice { ..old @sluices[paddy], is_up: false })
+
   @sluices[paddy].is_up = false
 }
 
 // Starts a controller again from its memory alone.
 pub fn Ring.restart(edit self, paddy: Paddy) {
   claim @sent == old @sent and @newest == old @newest
+
+  // It comes back with its memory, no token and a shut gate, and the others aren't touched.
+  claim @sluices[paddy].is_up and not @sluices[paddy].is_open
+  claim @sluices[paddy].controller.memory == old @sluices[paddy].controller.memory
+  claim @sluices[paddy].controller.role is :waiting
+  claim @sluices == (old @sluices).with_item_at(paddy, @sluices[paddy])
 
   spec world = world_of(@sluices, @newest, @sent)
   crashed = @sluices[paddy].controller
