@@ -19,3 +19,11 @@ grep -q 'paddy 500 waters' long
 code=0
 "$PROGRAM" --paddies 0 2> error || code=$?
 [ "$code" = 2 ]
+
+# A report that can't be written isn't passed off as a success.
+if [ -w /dev/full ]; then
+  code=0
+  "$PROGRAM" > /dev/full 2> error || code=$?
+  [ "$code" = 1 ]
+  grep -q 'the report is incomplete' error
+fi

@@ -1,0 +1,79 @@
+import time
+import ./messages { Generation, Token }
+import ./network { Traffic }
+import ./timeline { Span }
+
+test reason_text {
+  :handover(1)       => "handing over to paddy 2"
+  :token_late(1)     => "the token was lost or delayed on its way to paddy 2"
+  :unwitnessed(1)    => "paddy 2 has the token, but hasn't heard from a majority"
+  :too_few_up        => "too few controllers are up to make a majority"
+  :holder_down(1)    => "the token went to paddy 2, whose controller is down"
+  :lost_in_crash(1)  => "paddy 2 lost the token when it crashed"
+  :voting(1)         => "paddy 2 is collecting approvals for a new token"
+  :unconfirmed(1, 4) => "paddy 2 has a majority, but paddy 5 hasn't confirmed that its gate is shut"
+  :proposer_crashed  => "the controller that was replacing the token crashed"
+}
+
+test "a replacement names its proposer and the gate that confirmed, and not the new holder" {
+  token = Token { generation: Generation { round: 9, issuer: 1 }, turn: 8, holder: 2 }
+  expect event_text(:replaced(token, 4, 6))
+    == "paddy 2 replaces the token: 4 approved, and paddy 7 confirmed its gate shut"
+}
+
+test "the summary gives each count its own name" {
+  traffic = Traffic { sent: 40, lost: 3, delayed: 2, repeated: 1 }
+  expect summary(Timeline { spans: [], events: [], traffic })
+    == "Paused for: 0s\nTokens replaced: 0\nMessages: 40 sent, 3 lost, 2 delayed, 1 repeated\n"
+}
+
+type OneOfThree = Int where 0 <= it <= 2
+type Length = Int where 1 <= it <= 5000
+type Stretch = waters(OneOfThree) | is_left_open(OneOfThree) | pauses
+
+// Reads a length such as 1h5s back from the report.
+fn seconds_in(text: Str) -> Int {
+  length = time.parse_duration(text) else panic("not a length")
+  length.seconds()
+}
+
+test "the printed lines and totals account for every second" (stretches: List<(Stretch, Length)>) {
+  var spans = List<Span>(), now = 0, paused = 0
+  var turns = [0, 0, 0], drew = [0, 0, 0], left_open = [0, 0, 0]
+  for (stretch, length) in stretches {
+    status: Status = match stretch {
+      :waters(paddy) => {
+        turns[paddy] += 1
+        drew[paddy] += length
+        :watering(paddy)
+      }
+      :is_left_open(paddy) => {
+        drew[paddy] += length
+        left_open[paddy] += length
+        :left_open(paddy)
+      }
+      :pauses => {
+        paused += length
+        :paused(:too_few_up)
+      }
+    }
+
+    spans.push(Span { start: now, end: now + length, status })
+    now += length
+  }
+
+  text = report(3, Timeline { spans, events: [], traffic: Traffic {} })
+  rows = text.lines().map(line => line.words().list())
+  for index, span in spans {
+    [start, length, ..] = rows[1 + index] else panic("a line is missing")
+    expect start == time_text(span.start) and seconds_in(length) == span.end - span.start
+  }
+
+  for paddy in 0..3 {
+    row = rows[spans.size + 3 + paddy]
+    expect row[0] == "{paddy + 1}" and row[1] == "{turns[paddy]}"
+    expect seconds_in(row[2]) == drew[paddy] and seconds_in(row[3]) == left_open[paddy]
+  }
+
+  expect seconds_in(rows[spans.size + 7][2]) == paused
+}
