@@ -172,11 +172,44 @@ test "once faults clear, the paddies take their turns in order again" (
   var simulation =
     Simulation.new(Scenario { ..calm, plan: Plan { paddies, turn_seconds }, seed, faults })
 
-  // The last faults run their course. Then it may take one timeout, one turn and one vote.
-  _ = simulation.run_for(1000 + max(2 * max_delay, max_downtime) + turn_seconds + 90)
+  // The last faults run their course.
+  _ = simulation.run_for(1000 + max(2 * max_delay, max_downtime))
+  simulation.expect_recovery()
+}
+
+// Once the faults are over, it may take one timeout, one turn and one vote until all is in order.
+fn Simulation.expect_recovery(edit self) {
+  Plan { paddies, turn_seconds } = @scenario.plan
+  _ = @run_for(turn_seconds + 90)
 
   handover = if paddies == 1 { 1 } else { 3 }  // A lone paddy needs no witness but itself.
-  two_laps = simulation.run_for(2 * paddies * (turn_seconds + handover))
+  two_laps = @run_for(2 * paddies * (turn_seconds + handover))
   expect two_laps.events.is_empty() and two_laps.turns.size == 2 * paddies
   for index, paddy in two_laps.turns { expect paddy == (two_laps.turns[0] + index) % paddies }
+}
+
+// A paddy, a start and a length.
+type Drawn = List<(Short, Short, Short)>
+
+fn outages_of(drawn: Drawn, paddies: Int) -> List<Outage> {
+  drawn.map(((paddy, start, length)) => {
+    Outage { paddy: paddy % paddies, start: start - 1, end: start - 1 + length }
+  })
+}
+
+test "after any crashes and cuts, the paddies take their turns in order again" (
+  paddies: FewPaddies,
+  turn_seconds: Short,
+  crashes: Drawn,
+  cuts: Drawn,
+) {
+  var simulation = Simulation.new(Scenario {
+    ..calm,
+    plan: Plan { paddies, turn_seconds },
+    crashes: outages_of(crashes, paddies),
+    cuts: outages_of(cuts, paddies),
+  })
+
+  _ = simulation.run_for(200)
+  simulation.expect_recovery()
 }

@@ -16,6 +16,13 @@ done
 "$PROGRAM" --paddies 500 --turn 10s --for 2h > long
 grep -q 'paddy 500 waters' long
 
+# It does so after heavy faults too, when many controllers propose at once.
+"$PROGRAM" --paddies 100 --turn 10s --for 3h --faults-until 2h \
+  --loss 50 --late 30 --repeat 20 --crash-every 1h > long_faulty
+grep -q 'replaces the token' long_faulty
+watered=$(sed -n '/random faults end/,$p' long_faulty | grep -o 'paddy [0-9]* waters' | sort -u | wc -l)
+[ "$watered" -eq 100 ]
+
 code=0
 "$PROGRAM" --paddies 0 2> error || code=$?
 [ "$code" = 2 ]
