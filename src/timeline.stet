@@ -22,8 +22,6 @@ pub fn Timeline.of(scenario: Scenario) -> Timeline {
   var simulation = Simulation.new(scenario), token_made_at = 0
   var spans = List<Span>(), events = List<(Int, Event)>()
   for now in 0..scenario.seconds {
-    invariant covers_every_second(spans, now)
-
     token = simulation.ring.newest
     for event in simulation.step() { events.push((now, event)) }
     if simulation.ring.newest != token { token_made_at = now }

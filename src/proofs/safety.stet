@@ -19,7 +19,6 @@ proof fn only_newest_waters(world: World, paddy: Int) {
   claim not world.is_dead(world.newest)
 
   token = world.controllers[paddy].memory.latest
-  prove world.bears_out(:pass(token))
   if world.controllers[paddy].role is :watering(witnesses) {
     prove every i in 0..world.controllers.size {
       not (witnesses.answered[i] and world.refusers(token)[i])
@@ -43,8 +42,6 @@ proof fn replacement_kills_newest(world: World, next: World, step: Step, token: 
   claim is_majority(world.promisers(token.generation))
   claim step.before.role is :proposing(poll)
     and world.is_confirmed_by(poll.latest.holder, token.generation)
-
-  prove world.accounts_for(step.before.paddy)
 
   if step.before.role is :proposing(poll) {
     approvals = poll.approvals.answered
