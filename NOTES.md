@@ -17,6 +17,7 @@
 4. A replaced token that turns up late opens nothing.
 5. Once faults clear, every paddy gets its turn again.
 6. The report accounts for every second: who was drawing, or why nobody was.
+7. What the report says is true: each reason for a pause, and each replacement and who confirmed it.
 
 ## Other rules
 - Time passes in whole seconds. A message takes one, so an ordinary handover pauses for three.
@@ -27,9 +28,15 @@
   the one that's next in line 15 seconds from the proposal to answer.
 - A slow proposer may make a token after a later proposal has already won. That token replaces
   nothing and opens nothing, and isn't reported.
+- A proposal counts as its proposer's own approval, so a proposer may be the gate that confirmed.
+- A pause has one reason. Too few controllers being up comes first, then a token that can still be
+  used, then a vote, and last the crash that lost the token or ended the vote.
+- Of rival proposers, a pause names the one with the most approvals. One whose proposal is older than
+  the newest token has been overtaken, and isn't named.
 - `--faults-until` stops new random faults. Delays and crashes that have begun run their course, and
   `--crash` and `--cut` happen whenever they're set for.
 - Outages of one paddy that overlap or touch count as one.
 - A cut loses what's sent during it. A message that was already on its way still arrives.
 - A message to a controller that's down is dropped, but isn't counted as lost by the network.
+  If it was the token, the pause after the restart still says that it was lost on its way.
 - A run has to fit in memory. One with too many paddies stops with exit code 102.

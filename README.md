@@ -66,19 +66,42 @@ crashes, and however fast each clock runs. They're stated in src/ring.stet.
 - Two gates are never open at once.
 - A gate is open only for the holder of the newest token, so a replaced token opens nothing.
 - A replacement takes over only when a majority has approved that very proposal, and every gate is
-  shut. Its proposer has had the approval of the latest holder that it was told of (src/conduct.stet).
-- A crash leaves the gate as it was.
+  shut.
+- Silence confirms nothing. The paddy whose confirmation the proposer waited for did approve that
+  very proposal, or made it, and its gate was shut when it did. Either it's the old token's holder,
+  or the old token can never get the witnesses to open a gate.
+- A crash leaves the gate as it was. Until it restarts, that controller sends nothing and its gate
+  doesn't move. It restarts with its memory, no token and a shut gate.
 
 They assume that only messages which were sent can arrive, which is proved of the simulated network.
 They also assume that a gate obeys at once, that saved memory survives a crash, and that a crash
 comes between a controller's steps.
 
+These are proved of the facts that the report is made from. They stop short of the printed words.
+
+- A controller's tick yields a replacement event exactly when it replaces the token, so a slow
+  proposer's token yields none. The event names the real proposer and the gate that confirmed, as
+  above. Its count of approvals is a majority, and no more than really said yes (src/simulation.stet).
+- The status that's worked out for a second is true of the ring (src/truth.stet). A paddy is said to
+  draw only if its gate is open, and a pause means that all are shut. A pause is blamed on too few
+  controllers exactly when no majority is up. Otherwise it names the newest token's real holder, or
+  the best supported proposer that's up and hasn't been overtaken by a token, or says that the token
+  was given up and no such proposer is left.
+- The timeline covers every second of the run once, with no gap and no overlap (src/timeline.stet).
+
 ## What's only tested
 
-- Once faults clear, every paddy gets its turn again, in order. This is tried after random faults,
-  and after hostile schedules with wild clocks, on rings of up to nine. The proofs don't say that
-  anyone ever waters.
-- The report: its times, its totals and its reasons for pauses.
-- The options, and that the network injects the faults that they ask for.
+- Once faults clear, every paddy gets its turn again, in order. This is tried on rings of up to seven
+  after random faults and after drawn crashes and cuts. That each gets a turn is also tried after
+  hostile schedules with wild clocks, and on rings of 9 and 100. The proofs don't say that anyone ever
+  waters.
+- A token starts at most one turn, and the timeouts and the choice of the next paddy are as above.
+- The parts of a reason that depend on the past: that it was a crash that lost a token or ended a
+  vote, and how long a handover has taken. So is that a holder who's said to lack witnesses does.
+  These are checked for every second of drawn faulty runs.
+- That the timeline files each status and event under the right second, and the report's wording and
+  totals.
+- That each option sets what it names, that messages are lost, delayed and repeated and controllers
+  crash as often and for as long as asked, and that the message counts are what happened.
 
 Indexes and arithmetic that aren't proved in range are checked at run time.
