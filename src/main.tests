@@ -125,3 +125,14 @@ test "scripted crashes and cuts are reported with the pauses that they cause" wi
     }
   })
 }
+
+// Each crash begins just as the token arrives. A lone paddy passes it to itself.
+test "a token that came while its controller was down isn't blamed on the network" with scenarios {
+  outage = each("--paddies 3 --crash 2@23s+2s", "--paddies 1 --crash 1@21s+3s")
+  with_tool(() => {
+    report = run_command("--turn 20s --for 40s {outage}").stdout
+    expect report.ends_with("0 lost, 0 delayed, 0 repeated\n")
+    expect not report.contains("lost or delayed")
+    expect report.contains("missed the token while its controller was down")
+  })
+}
