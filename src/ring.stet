@@ -8,10 +8,17 @@ import ./safety { World }
 
 pub data Sluice { controller: Controller, is_up: Bool = true, is_open: Bool = false }
 
+// What has become of a token since it was made.
+pub type Delivery =
+  | pending  // No copy has reached its holder.
+  | missed   // Each copy that did found the controller down.
+  | heard
+
 pub type Ring {
   pub readonly sluices: List<Sluice>,
-  // The latest token that anyone has made. It's for observers, and no controller can see it.
+  // The latest token that anyone has made, and its fate. Only observers can see these.
   pub readonly newest: Token = first_token,
+  pub readonly delivery: Delivery = :heard,
   pub readonly sent: ProofOnly<List<Message>> = proof_only([:pass(first_token)]),
 }
   // Two paddies never draw at once.
@@ -63,6 +70,7 @@ pub fn Ring.new(plan: Plan) -> Ring {
 pub fn Ring.tick(edit self, paddy: Paddy) -> Message? {
   claim @sent == with_message(old @sent, result)
   claim @newest >= old @newest
+  claim @delivery == if @newest == old @newest { old @delivery } else { :pending }
   claim only_acted(old @sluices, @sluices, paddy) and (@sluices[paddy].is_up or result is none)
 
   // A token that a proposer makes is either a replacement, or is already out of date.
@@ -98,7 +106,11 @@ pub fn Ring.tick(edit self, paddy: Paddy) -> Message? {
   edit sluice = @sluices[paddy]
   message = sluice.controller.tick()
   sluice.is_open = sluice.controller.wants_gate_open()
-  if message is some(:pass(token)) and token > @newest { @newest = token }
+  if message is some(:pass(token)) and token > @newest {
+    @newest = token
+    @delivery = :pending
+  }
+
   @sent = proof_only(with_message(@sent, message))
 
   spec next = world_of(@sluices, @newest, @sent)
@@ -126,6 +138,18 @@ pub fn Ring.deliver(edit self, paddy: Paddy, message: Message) -> Message? {
     by == paddy and message == :propose(generation) and not @sluices[paddy].is_open
   }
 
+  // The newest token stops being pending just when it reaches its holder, and only one that's down
+  // misses it.
+  claim if message == :pass(@newest) and paddy == @newest.holder {
+    @delivery == if @sluices[paddy].is_up or old @delivery == :heard { :heard } else { :missed }
+  } else {
+    @delivery == old @delivery
+  }
+
+  if message == :pass(@newest) and paddy == @newest.holder and @delivery != :heard {
+    @delivery = if @sluices[paddy].is_up { :heard } else { :missed }
+  }
+
   if not @sluices[paddy].is_up { return none }
   spec world = world_of(@sluices, @newest, @sent)
 
@@ -148,7 +172,7 @@ pub fn Ring.deliver(edit self, paddy: Paddy, message: Message) -> Message? {
 }
 
 pub fn Ring.crash(edit self, paddy: Paddy) {
-  claim @sent == old @sent and @newest == old @newest
+  claim @sent == old @sent and @newest == old @newest and @delivery == old @delivery
 
   // The gate stays as it was.
   claim @sluices[paddy].is_open == old @sluices[paddy].is_open
@@ -162,7 +186,7 @@ pub fn Ring.crash(edit self, paddy: Paddy) {
 
 // Starts a controller again from its memory alone.
 pub fn Ring.restart(edit self, paddy: Paddy) {
-  claim @sent == old @sent and @newest == old @newest
+  claim @sent == old @sent and @newest == old @newest and @delivery == old @delivery
 
   // It comes back with its memory, no token and a shut gate, and the others aren't touched.
   claim @sluices[paddy].is_up and not @sluices[paddy].is_open

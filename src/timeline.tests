@@ -103,12 +103,14 @@ test "the spans cover every second, and agree with the gates" (seed: Int, loss: 
 type Onlooker {
   simulation: Simulation,
   token_age: Int = -1,
-  dropped_tokens: Set<Token> = Set(),          // Their holders crashed while they held them.
+  was_sent_badly: Bool = false,  // The network misbehaved as the token was first sent.
+  dropped_tokens: Set<Token> = Set(),  // Their holders crashed while they held them.
   dropped_proposals: Set<Generation> = Set(),  // Their proposers crashed during the vote.
 }
 
 fn Onlooker.watch_second(edit self) {
   token = @simulation.ring.newest
+  mishaps = @mishaps()
   for event in @simulation.step() {
     :crashed(paddy) = event else continue
     crashed = @simulation.ring.sluices[paddy].controller
@@ -117,6 +119,11 @@ fn Onlooker.watch_second(edit self) {
   }
 
   @token_age = if @simulation.ring.newest == token { @token_age + 1 } else { 0 }
+  if @token_age == 0 { @was_sent_badly = @mishaps() > mishaps }
+}
+
+fn Onlooker.mishaps(self) -> Int {
+  @simulation.network.traffic.lost + @simulation.network.traffic.delayed
 }
 
 fn is_most(flags: [Bool]) -> Bool { flags.count(it => it) > flags.count(it => not it) }
@@ -147,6 +154,7 @@ fn Onlooker.believes(self, reason: Reason) -> Bool {
       and is_usable
       and @token_age >= 3
       and holder.controller.memory.latest < token
+      and @was_sent_badly
     :unwitnessed(paddy) => paddy == token.holder
       and is_usable
       and @token_age >= 3
