@@ -38,5 +38,6 @@
 - Outages of one paddy that overlap or touch count as one.
 - A cut loses what's sent during it. A message that was already on its way still arrives.
 - A message to a controller that's down is dropped, but isn't counted as lost by the network.
-  If it was the token, the pause after the restart still says that it was lost on its way.
+  If it was the token, the pause after the restart says that the paddy missed it, even if the network
+  also lost other copies.
 - A run has to fit in memory. One with too many paddies stops with exit code 102.

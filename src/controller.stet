@@ -83,6 +83,11 @@ pub fn Controller.receive(edit self, message: Message) -> Message? {
 
   claim result is not some(:pass(_))
 
+  // It takes its own token, unless it has already given that generation up or is busy watering.
+  claim if message is :pass(token) and token.holder == @paddy and not @wants_gate_open() {
+    @memory.latest >= token or @memory.promised > token.generation
+  }
+
   // A false alarm doesn't cut a turn short. The proposer repeats itself, and is answered afterward.
   if @wants_gate_open() and message is not :witness(_, _) { return none }
 

@@ -78,6 +78,7 @@ fn reason_text(reason: Reason) -> Text {
   match reason {
     :handover(to) => "handing over to {name(to)}"
     :token_late(to) => "the token was lost or delayed on its way to {name(to)}"
+    :token_missed(holder) => "{name(holder)} missed the token while its controller was down"
     :unwitnessed(holder) => "{name(holder)} has the token, but hasn't heard from a majority"
     :too_few_up => "too few controllers are up to make a majority"
     :holder_down(holder) => "the token went to {name(holder)}, whose controller is down"

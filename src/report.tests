@@ -6,6 +6,7 @@ import ./timeline { Span }
 test reason_text {
   :handover(1)       => "handing over to paddy 2"
   :token_late(1)     => "the token was lost or delayed on its way to paddy 2"
+  :token_missed(1)   => "paddy 2 missed the token while its controller was down"
   :unwitnessed(1)    => "paddy 2 has the token, but hasn't heard from a majority"
   :too_few_up        => "too few controllers are up to make a majority"
   :holder_down(1)    => "the token went to paddy 2, whose controller is down"

@@ -42,6 +42,13 @@ pub type Ring {
   claim every sluice in @sluices { sluice.is_open == (sluice.controller.role is :watering(_)) }
   claim world_of(@sluices, @newest, @sent).is_safe()
 
+  // A holder that hears the newest token takes it, unless it has agreed to replace it.
+  claim if @delivery == :heard {
+    @sluices.get(@newest.holder) is some(holder)
+      and (holder.controller.memory.latest == @newest
+        or holder.controller.memory.promised > @newest.generation)
+  }
+
 pub spec fn world_of(sluices: [Sluice], newest: Token, sent: [Message]) -> World {
   World { controllers: sluices.map(sluice => sluice.controller), newest, sent }
 }

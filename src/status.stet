@@ -14,6 +14,7 @@ pub type Status = watering(Paddy) | left_open(Paddy) | paused(Reason)
 pub type Reason =
   | handover(to: Paddy)
   | token_late(to: Paddy)
+  | token_missed(holder: Paddy)
   | unwitnessed(holder: Paddy)
   | too_few_up
   | holder_down(Paddy)
@@ -39,11 +40,13 @@ fn pause_reason(ring: Ring, token_age: Int) -> Reason {
 
   token = ring.newest
   holder = ring.sluices[token.holder]
-  has_arrived = holder.controller.memory.latest == token
-  is_forgotten = has_arrived and holder.controller.role is not :asking(_)
+  has_taken = holder.controller.memory.latest == token
+  is_forgotten = has_taken and holder.controller.role is not :asking(_)
   if holder.is_up and not is_forgotten and not is_given_up(ring) {
     if token_age < handover_seconds { return :handover(token.holder) }
-    return if has_arrived { :unwitnessed(token.holder) } else { :token_late(token.holder) }
+    if has_taken { return :unwitnessed(token.holder) }
+    if ring.delivery is :missed { return :token_missed(token.holder) }
+    return :token_late(token.holder)
   }
 
   if leading_proposal(ring) is some(Proposal { proposer, poll }) {

@@ -31,6 +31,14 @@ test "a lost token, and a lost announcement, are told apart" {
     == [:paused(:handover(1)), :paused(:unwitnessed(1))]
 }
 
+test "a token that's missed is told apart from one that's lost on its way to a dead controller" {
+  missed = Scenario { ..calm, crashes: [outage(1, 22, 25)] }
+  expect between_turns(missed)
+    == [:paused(:holder_down(1)), :paused(:token_missed(1)), :paused(:unwitnessed(1))]
+  expect between_turns(Scenario { ..missed, cuts: [outage(1, 22, 23)] })
+    == [:paused(:holder_down(1)), :paused(:token_late(1)), :paused(:unwitnessed(1))]
+}
+
 test "a crash leaves a gate open, and the restart leaves the token lost" {
   expect between_turns(Scenario { ..calm, crashes: [outage(0, 10, 15)] })
     == [:left_open(0), :paused(:lost_in_crash(0)), :paused(:voting(1)), :paused(:handover(1))]
@@ -104,6 +112,7 @@ type Onlooker {
   simulation: Simulation,
   token_age: Int = -1,
   was_sent_badly: Bool = false,  // The network misbehaved as the token was first sent.
+  was_holder_down: Bool = false,  // That's at any time since the token was sent.
   dropped_tokens: Set<Token> = Set(),  // Their holders crashed while they held them.
   dropped_proposals: Set<Generation> = Set(),  // Their proposers crashed during the vote.
 }
@@ -120,6 +129,8 @@ fn Onlooker.watch_second(edit self) {
 
   @token_age = if @simulation.ring.newest == token { @token_age + 1 } else { 0 }
   if @token_age == 0 { @was_sent_badly = @mishaps() > mishaps }
+  holder = @simulation.ring.sluices[@simulation.ring.newest.holder]
+  @was_holder_down = @token_age > 0 and (@was_holder_down or not holder.is_up)
 }
 
 fn Onlooker.mishaps(self) -> Int {
@@ -155,6 +166,11 @@ fn Onlooker.believes(self, reason: Reason) -> Bool {
       and @token_age >= 3
       and holder.controller.memory.latest < token
       and @was_sent_badly
+    :token_missed(paddy) => paddy == token.holder
+      and is_usable
+      and @token_age >= 3
+      and holder.controller.memory.latest < token
+      and @was_holder_down
     :unwitnessed(paddy) => paddy == token.holder
       and is_usable
       and @token_age >= 3
@@ -206,6 +222,7 @@ test "those faults bring about every kind of pause" {
   kinds: List<Reason> = [
     :handover(1),
     :token_late(1),
+    :token_missed(1),
     :unwitnessed(1),
     :too_few_up,
     :holder_down(1),

@@ -28,6 +28,11 @@ pub spec fn Reason.is_true_of(self, ring: Ring, token_age: Int) -> Bool {
       and token_age >= 3
       and not has_taken
       and ring.delivery == :pending
+    :token_missed(paddy) => paddy == token.holder
+      and is_usable(ring)
+      and token_age >= 3
+      and not has_taken
+      and ring.delivery == :missed
     :unwitnessed(paddy) =>
       paddy == token.holder and is_usable(ring) and token_age >= 3 and has_taken
     :holder_down(paddy) => paddy == token.holder and not holder.is_up and not is_voting
