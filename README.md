@@ -65,6 +65,7 @@ crashes, and however fast each clock runs. They're stated in src/ring.stet.
 
 - Two gates are never open at once.
 - A gate is open only for the holder of the newest token, so a replaced token opens nothing.
+- A token opens a gate at most once, and each turn's token is later than all those before it.
 - A replacement takes over only when a majority has approved that very proposal, and every gate is
   shut.
 - Silence confirms nothing. The paddy whose confirmation the proposer waited for did approve that
@@ -95,7 +96,7 @@ These are proved of the facts that the report is made from. They stop short of t
   after random faults and after drawn crashes and cuts. That each gets a turn is also tried after
   hostile schedules with wild clocks, and on rings of 9 and 100. The proofs don't say that anyone ever
   waters.
-- A token starts at most one turn, and the timeouts and the choice of the next paddy are as above.
+- The timeouts and the choice of the next paddy are as above.
 - The parts of a reason that depend on the past: that it was a crash that lost a token or ended a
   vote, and how long a handover has taken. So is that a holder who's said to lack witnesses does.
   These are checked for every second of drawn faulty runs.

@@ -61,7 +61,8 @@ pub spec fn Step.keeps_promises(self) -> Bool {
 pub spec fn Step.earns_role(self) -> Bool {
   match @after.role {
     :waiting => true
-    :asking(witnesses) | :watering(witnesses) => @earns_witnesses(witnesses)
+    :asking(witnesses) => @before.role is not :watering(_) and @earns_witnesses(witnesses)
+    :watering(witnesses) => @earns_witnesses(witnesses)
     :passing(token) => @before.role == :passing(token) or @sent == :pass(token)
     :proposing(poll) => @earns_poll(poll)
   }

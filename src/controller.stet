@@ -82,6 +82,7 @@ pub fn Controller.receive(edit self, message: Message) -> Message? {
   }
 
   claim result is not some(:pass(_))
+  claim @wants_gate_open() == (old self).wants_gate_open()
 
   // It takes its own token, unless it has already given that generation up or is busy watering.
   claim if message is :pass(token) and token.holder == @paddy and not @wants_gate_open() {

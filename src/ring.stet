@@ -20,6 +20,8 @@ pub type Ring {
   pub readonly newest: Token = first_token,
   pub readonly delivery: Delivery = :heard,
   pub readonly sent: ProofOnly<List<Message>> = proof_only([:pass(first_token)]),
+  // The token of each turn so far.
+  pub readonly turns: ProofOnly<List<Token>> = proof_only([]),
 }
   // Two paddies never draw at once.
   claim every a in 0..@sluices.size {
@@ -38,7 +40,15 @@ pub type Ring {
     if message is :pass(token) { token <= @newest }
   }
 
+  // Each turn has a later token than those before it, so no token opens a gate twice.
+  claim every a in 0..@turns.size {
+    every b in 0..a { @turns[b] < @turns[a] }
+  }
+
   // These are why.
+  claim every token in @turns {
+    token < @newest or (token == @newest and has_begun_turn(@sluices, token))
+  }
   claim every sluice in @sluices { sluice.is_open == (sluice.controller.role is :watering(_)) }
   claim world_of(@sluices, @newest, @sent).is_safe()
 
@@ -48,6 +58,12 @@ pub type Ring {
       and (holder.controller.memory.latest == @newest
         or holder.controller.memory.promised > @newest.generation)
   }
+
+pub spec fn has_begun_turn(sluices: [Sluice], token: Token) -> Bool {
+  sluices.get(token.holder) is some(holder)
+    and holder.controller.memory.latest == token
+    and holder.controller.role is not :asking(_)
+}
 
 pub spec fn world_of(sluices: [Sluice], newest: Token, sent: [Message]) -> World {
   World { controllers: sluices.map(sluice => sluice.controller), newest, sent }
@@ -80,6 +96,14 @@ pub fn Ring.tick(edit self, paddy: Paddy) -> Message? {
   claim @delivery == if @newest == old @newest { old @delivery } else { :pending }
   claim only_acted(old @sluices, @sluices, paddy) and (@sluices[paddy].is_up or result is none)
 
+  // Each opening of a gate is recorded as a turn.
+  claim @turns
+    == if @sluices[paddy].is_open and not old @sluices[paddy].is_open {
+      old @turns + [@newest]
+    } else {
+      old @turns
+    }
+
   // A token that a proposer makes is either a replacement, or is already out of date.
   claim (@newest.generation != old @newest.generation)
     == (old @sluices[paddy].controller.role is :proposing(_) and result == :pass(@newest))
@@ -111,8 +135,10 @@ pub fn Ring.tick(edit self, paddy: Paddy) -> Message? {
   spec world = world_of(@sluices, @newest, @sent)
 
   edit sluice = @sluices[paddy]
+  spec was_open = sluice.is_open
   message = sluice.controller.tick()
   sluice.is_open = sluice.controller.wants_gate_open()
+  @turns = proof_only(if sluice.is_open and not was_open { @turns + [@newest] } else { @turns })
   if message is some(:pass(token)) and token > @newest {
     @newest = token
     @delivery = :pending
@@ -139,6 +165,9 @@ pub fn Ring.deliver(edit self, paddy: Paddy, message: Message) -> Message? {
   proved require @sent.has(message)
   claim @sent == with_message(old @sent, result) and @newest == old @newest
   claim only_acted(old @sluices, @sluices, paddy) and (@sluices[paddy].is_up or result is none)
+
+  // A message moves no gate.
+  claim @sluices[paddy].is_open == old @sluices[paddy].is_open and @turns == old @turns
 
   // A paddy approves only in its own name, only the proposal that it heard, and with its gate shut.
   claim if result is some(:approve(generation, by, _)) {
@@ -179,7 +208,7 @@ pub fn Ring.deliver(edit self, paddy: Paddy, message: Message) -> Message? {
 }
 
 pub fn Ring.crash(edit self, paddy: Paddy) {
-  claim @sent == old @sent and @newest == old @newest and @delivery == old @delivery
+  claim identical(self, Ring { ..old self, sluices: @sluices })
 
   // The gate stays as it was.
   claim @sluices[paddy].is_open == old @sluices[paddy].is_open
@@ -193,7 +222,7 @@ pub fn Ring.crash(edit self, paddy: Paddy) {
 
 // Starts a controller again from its memory alone.
 pub fn Ring.restart(edit self, paddy: Paddy) {
-  claim @sent == old @sent and @newest == old @newest and @delivery == old @delivery
+  claim identical(self, Ring { ..old self, sluices: @sluices })
 
   // It comes back with its memory, no token and a shut gate, and the others aren't touched.
   claim @sluices[paddy].is_up and not @sluices[paddy].is_open
