@@ -82,7 +82,9 @@ These are proved of the facts that the report is made from. They stop short of t
 
 - A controller's tick yields a replacement event exactly when it replaces the token, so a slow
   proposer's token yields none. The event names the real proposer and the gate that confirmed, as
-  above. Its count of approvals is a majority, and no more than really said yes (src/simulation.stet).
+  above. Its count of approvals is a majority, and no more than really said yes. The replacement
+  that's in force at the end of a second is among that second's events, if it's new
+  (src/simulation.stet).
 - The status that's worked out for a second is true of the ring (src/truth.stet). A paddy is said to
   draw only if its gate is open, and a pause means that all are shut. A pause is blamed on too few
   controllers exactly when no majority is up. Otherwise it names the newest token's real holder, or
@@ -100,8 +102,8 @@ These are proved of the facts that the report is made from. They stop short of t
 - The parts of a reason that depend on the past: that it was a crash that lost a token or ended a
   vote, and how long a handover has taken. So is that a holder who's said to lack witnesses does.
   These are checked for every second of drawn faulty runs.
-- That the timeline files each status and event under the right second, and the report's wording and
-  totals.
+- That each crash, restart, cut and reconnection is an event, that the timeline files each status and
+  event under the right second, that each is printed in order, and the report's wording and totals.
 - That each option sets what it names, that messages are lost, delayed and repeated and controllers
   crash as often and for as long as asked, and that the message counts are what happened.
 

@@ -78,3 +78,25 @@ test "the printed lines and totals account for every second" (stretches: List<(S
 
   expect seconds_in(rows[spans.size + 7][2]) == paused
 }
+
+type Second = Int where 0 <= it <= 3
+
+test "each event is printed in order, before the span that it starts" (
+  drawn: List<(Second, OneOfThree)>,
+) {
+  var events = List<(Int, Event)>()
+  for (now, paddy) in drawn.sorted_by(pair => pair.0) { events.push((now, :crashed(paddy))) }
+
+  var spans = List<Span>(), expected: List<Text> = ["Time Length What happened"]
+  for now in 0..4 {
+    for (at, event) in events {
+      if at == now { expected.push("0:00:0{now} * {event_text(event)}") }
+    }
+
+    spans.push(Span { start: now, end: now + 1, status: :watering(now) })
+    expected.push("0:00:0{now} 1s paddy {now + 1} waters")
+  }
+
+  lines = history(Timeline { spans, events, traffic: Traffic {} }).lines()
+  expect lines.map(line => line.words().list().join(" ")) == expected
+}

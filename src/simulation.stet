@@ -1,6 +1,6 @@
 // Runs a ring on the simulated network, one second at a time, while controllers crash and restart.
 import random
-import ./messages { Message, Paddy, Token }
+import ./messages { Generation, Message, Paddy, Token }
 import ./network { Network }
 import ./ring { Ring }
 import ./scenario { Scenario }
@@ -46,9 +46,19 @@ pub spec fn confirmations_are_real(events: [Event], ring: Ring) -> Bool {
   }
 }
 
+pub spec fn reports_generation(events: [Event], generation: Generation) -> Bool {
+  any event in events {
+    event is :replaced(token, _, _) and token.generation == generation
+  }
+}
+
 // Simulates one second, and returns what happened in it.
 pub fn Simulation.step(edit self) -> List<Event> {
   claim confirmations_are_real(result, @ring)
+
+  // If the second ends with a replacement in force, that's among its events.
+  claim @ring.newest.generation == old @ring.newest.generation
+    or reports_generation(result, @ring.newest.generation)
 
   var events = List<Event>()
   if @scenario.faults.until == @now { events.push(:faults_ended) }
@@ -67,6 +77,8 @@ pub fn Simulation.step(edit self) -> List<Event> {
 
   for paddy in 0..@scenario.plan.paddies {
     invariant confirmations_are_real(events, @ring)
+    invariant @ring.newest.generation == old @ring.newest.generation
+      or reports_generation(events, @ring.newest.generation)
 
     if @tick(paddy) is some(event) { events.push(event) }
   }

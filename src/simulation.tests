@@ -1,5 +1,4 @@
 import ./controller { Plan }
-import ./messages { Generation }
 import ./scenario { Faults, Outage, Percent }
 
 const calm = Scenario { plan: Plan { paddies: 5, turn_seconds: 20 }, seconds: 1 }
@@ -212,4 +211,41 @@ test "after any crashes and cuts, the paddies take their turns in order again" (
 
   _ = simulation.run_for(200)
   simulation.expect_recovery()
+}
+
+fn times_of(events: [(Int, Event)], event: Event) -> List<Int> {
+  events.filter(timed => timed.1 == event).map(timed => timed.0)
+}
+
+// Returns the seconds in which an outage of this paddy begins, and those in which one ends.
+fn edges_of(outages: [Outage], paddy: Paddy) -> (List<Int>, List<Int>) {
+  var is_out = List.filled(200, false), starts = List<Int>(), ends = List<Int>()
+  for outage in outages.filter(outage => outage.paddy == paddy) {
+    for now in outage.start..outage.end { is_out[now] = true }
+  }
+
+  for now in 0..200 {
+    was_out = now > 0 and is_out[now - 1]
+    if is_out[now] and not was_out { starts.push(now) }
+    if was_out and not is_out[now] { ends.push(now) }
+  }
+
+  (starts, ends)
+}
+
+test "each crash and cut is an event, whatever else happens in that second" (
+  paddies: FewPaddies,
+  drawn: Drawn,
+  more: Drawn,
+) {
+  crashes = outages_of(drawn, paddies)
+  cuts = crashes + outages_of(more, paddies)
+  scenario = Scenario { ..calm, plan: Plan { paddies, turn_seconds: 20 }, crashes, cuts }
+  events = Simulation.new(scenario).timed_events(200)
+  for paddy in 0..paddies {
+    expect (times_of(events, :crashed(paddy)), times_of(events, :restarted(paddy)))
+      == edges_of(crashes, paddy)
+    expect (times_of(events, :cut_off(paddy)), times_of(events, :reconnected(paddy)))
+      == edges_of(cuts, paddy)
+  }
 }

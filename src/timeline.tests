@@ -107,6 +107,16 @@ test "the spans cover every second, and agree with the gates" (seed: Int, loss: 
   expect simulation.now == 1000
 }
 
+test "the timeline has every event, in order and under its own second" (seed: Int) {
+  // These faults are so frequent that many seconds have several events.
+  faults = Faults { loss: 10, crash_every: 30, max_downtime: 3, until: 400 }
+  cuts = [outage(1, 50, 90), outage(2, 50, 90)]
+  scenario = Scenario { ..calm, seconds: 500, seed, faults, cuts }
+  var simulation = Simulation.new(scenario), events = List<(Int, Event)>()
+  for now in 0..500 { events.append(simulation.step().map(event => (now, event))) }
+  expect Timeline.of(scenario).events == events
+}
+
 // Watches a run, and remembers what it takes to judge a reason. It shares no code with status.stet.
 type Onlooker {
   simulation: Simulation,
