@@ -95,9 +95,9 @@ These are proved of the facts that the report is made from. They stop short of t
 ## What's only tested
 
 - Once faults clear, every paddy gets its turn again, in order. This is tried on rings of up to seven
-  after random faults and after drawn crashes and cuts. That each gets a turn is also tried after
-  hostile schedules with wild clocks, and on rings of 9 and 100. The proofs don't say that anyone ever
-  waters.
+  after random faults, after drawn crashes and cuts, and after outages that last a day. That each gets
+  a turn is also tried after hostile schedules with wild clocks, and on rings of 9 and 100. The proofs
+  don't say that anyone ever waters.
 - The timeouts and the choice of the next paddy are as above.
 - The parts of a reason that depend on the past: that it was a crash that lost a token or ended a
   vote, and how long a handover has taken. So is that a holder who's said to lack witnesses does.

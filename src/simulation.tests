@@ -22,6 +22,12 @@ test "a calm run takes turns in order, and nothing else happens" {
   expect simulation.run_for(160) == Observed { turns: [0, 1, 2, 3, 4, 0, 1] }
 }
 
+test "a turn that lasts for a day isn't mistaken for a lost token" {
+  var simulation =
+    Simulation.new(Scenario { ..calm, plan: Plan { paddies: 5, turn_seconds: 86_400 } })
+  expect simulation.run_for(87_000) == Observed { turns: [0, 1] }
+}
+
 test "the ring goes on without a paddy that's down or cut off, and takes it back" {
   outages = [Outage { paddy: 3, start: 10, end: 150 }]
   is_crash = each(true, false)
@@ -185,6 +191,17 @@ fn Simulation.expect_recovery(edit self) {
   two_laps = @run_for(2 * paddies * (turn_seconds + handover))
   expect two_laps.events.is_empty() and two_laps.turns.size == 2 * paddies
   for index, paddy in two_laps.turns { expect paddy == (two_laps.turns[0] + index) % paddies }
+}
+
+test "nobody gives up, even if a fault lasts for a day" {
+  end = 86_400
+  start = each(10, 23, 24)  // This is during a turn, as the token arrives, or as it's announced.
+  everyone = [0, 1, 2, 3, 4].map(paddy => Outage { paddy, start, end })
+  outages = each(everyone, copy everyone[..1], copy everyone[1..2], copy everyone[2..])
+  var simulation =
+    Simulation.new(each(Scenario { ..calm, crashes: outages }, Scenario { ..calm, cuts: outages }))
+  _ = simulation.run_for(end)
+  simulation.expect_recovery()
 }
 
 // A paddy, a start and a length.
