@@ -20,10 +20,10 @@ pub data Options {
   length: Seconds = 1h,         // how long to simulate
   seed: Int = 1,                // the same seed gives the same run
   loss: Percent = 0,            // the share of messages that are lost
-  late: Percent = 0,            // the share of messages that are delayed
-  repeat: Percent = 0,          // the share of messages that arrive twice
-  max_delay: Seconds = 1m,      // the longest that a message or its repeat is delayed
-  crash_every: Seconds?,        // crash each controller at random, this often on average
+  late: Percent = 0,            // of those that aren't lost, the share that are delayed
+  repeat: Percent = 0,          // of those that aren't lost, the share that arrive twice
+  max_delay: Seconds = 1m,      // the longest that a message is delayed, or its repeat lags it
+  crash_every: Seconds?,        // crash each controller at random, after this long up on average
   max_downtime: Seconds = 10m,  // the longest that a random crash lasts
   faults_until: Seconds?,       // when the random faults end
   crash: List<OutageOption>,    // crash a controller, as in 2@15m+5m for paddy 2, from 15m, for 5m
