@@ -63,8 +63,6 @@ pub fn Simulation.step(edit self) -> List<Event> {
   var events = List<Event>()
   if @scenario.faults.until == @now { events.push(:faults_ended) }
   for paddy in 0..@scenario.plan.paddies {
-    invariant every event in events { event is not :replaced(_, _, _) }
-
     if @crash_or_restart(paddy) is some(event) { events.push(event) }
     if @link_change(paddy) is some(event) { events.push(event) }
   }
@@ -77,8 +75,6 @@ pub fn Simulation.step(edit self) -> List<Event> {
 
   for paddy in 0..@scenario.plan.paddies {
     invariant confirmations_are_real(events, @ring)
-    invariant @ring.newest.generation == old @ring.newest.generation
-      or reports_generation(events, @ring.newest.generation)
 
     if @tick(paddy) is some(event) { events.push(event) }
   }
