@@ -3,11 +3,16 @@
 ## Open questions
 - **Must every gate confirm before a token is replaced?** SPEC.md asks for the gates that "could be
   open, or could still open". We narrow that to one gate, by having a majority witness each turn
-  before it starts. So a dead controller stops the canal only if the latest turn was its own.
+  before it starts. So a dead controller stops the canal only if the latest turn was its own, or no
+  majority is left. A turn that was announced counts, even if its gate never opened.
 - **May a crashed paddy draw for longer than its turn?** We assume so. Nothing but its own
   controller can shut a gate, so it draws until that restarts, and everyone else waits.
 - **Can a gate jam, or a message be garbled?** SPEC.md lists neither, so we assume not. A gate moves
   at once, and a controller saves, moves its gate and sends as one step that a crash can't split.
+  A real controller would have to do those in that order, or it could pass the token with its gate open.
+- **Is there a largest canal?** SPEC.md gives none, so we set none. A run has to fit in memory, at some
+  300 bytes for each paddy and more for each line of the report. One that doesn't stops with exit code
+  102, unless the system kills it first. A limit on `--paddies` would refuse it cleanly.
 
 ## Rules that must always hold
 1. Two paddies never draw at once.
@@ -40,4 +45,3 @@
 - A message to a controller that's down is dropped, but isn't counted as lost by the network.
   If it was the token, the pause after the restart says that the paddy missed it, even if the network
   also lost other copies.
-- A run has to fit in memory. One with too many paddies stops with exit code 102.

@@ -90,6 +90,8 @@ These are proved of the facts that the report is made from. They stop short of t
   controllers exactly when no majority is up. Otherwise it names the newest token's real holder, or
   the best supported proposer that's up and hasn't been overtaken by a token, or says that the token
   was given up and no such proposer is left.
+- A token is called lost or delayed only if no copy has reached its holder. It's called missed only
+  if one has, and each that did found the controller down.
 - The timeline covers every second of the run once, with no gap and no overlap (src/timeline.stet).
 
 ## What's only tested
@@ -100,8 +102,9 @@ These are proved of the facts that the report is made from. They stop short of t
   don't say that anyone ever waters.
 - The timeouts and the choice of the next paddy are as above.
 - The parts of a reason that depend on the past: that it was a crash that lost a token or ended a
-  vote, and how long a handover has taken. So is that a holder who's said to lack witnesses does.
-  These are checked for every second of drawn faulty runs.
+  vote, that the network did lose or delay a token that hasn't arrived, and how long a handover has
+  taken. So is that a holder who's said to lack witnesses does. These are checked for every second of
+  drawn faulty runs.
 - That each crash, restart, cut and reconnection is an event, that the timeline files each status and
   event under the right second, that each is printed in order, and the report's wording and totals.
 - That each option sets what it names, that messages are lost, delayed and repeated and controllers
