@@ -1,18 +1,7 @@
 # Notes
 
 ## Open questions
-- **Must every gate confirm before a token is replaced?** SPEC.md asks for the gates that "could be
-  open, or could still open". We narrow that to one gate, by having a majority witness each turn
-  before it starts. So a dead controller stops the canal only if the latest turn was its own, or no
-  majority is left. A turn that was announced counts, even if its gate never opened.
-- **May a crashed paddy draw for longer than its turn?** We assume so. Nothing but its own
-  controller can shut a gate, so it draws until that restarts, and everyone else waits.
-- **Can a gate jam, or a message be garbled?** SPEC.md lists neither, so we assume not. A gate moves
-  at once, and a controller saves, moves its gate and sends as one step that a crash can't split.
-  A real controller would have to do those in that order, or it could pass the token with its gate open.
-- **Is there a largest canal?** SPEC.md gives none, so we set none. A run has to fit in memory, at some
-  300 bytes for each paddy and more for each line of the report. One that doesn't stops with exit code
-  102, unless the system kills it first. A limit on `--paddies` would refuse it cleanly.
+None.
 
 ## Rules that must always hold
 1. Two paddies never draw at once.
@@ -23,11 +12,20 @@
 5. Once faults clear, every paddy gets its turn again.
 6. The report accounts for every second: who was drawing, or why nobody was.
 7. What the report says is true: each reason for a pause, and each replacement and who confirmed it.
+8. Water is never made up twice. Whatever crashes, and however messages are delayed or repeated, a
+   paddy has at most one turn in a lap, and is allowed more than its share only as far as it's really
+   behind.
+9. With `--make-up`, once faults clear, every paddy is paid all that it's owed.
 
 ## Other rules
 - Time passes in whole seconds. A message takes one, so an ordinary handover pauses for three.
 - Paddy 1 starts with the token.
 - A majority is more than half of all the paddies, up or down. With two paddies, it takes both.
+- Only the gate that could be open has to confirm a replacement, even if its turn was only announced.
+- A paddy whose controller crashes with the gate open draws until it restarts, and the others wait.
+- Gates don't jam, messages aren't garbled, and a crash doesn't split a step.
+- The number of paddies has no limit but memory. A run that doesn't fit stops with exit code 102,
+  unless the system kills it first.
 - A paddy that's skipped, or whose turn a fault cuts short, waits for the next lap.
 - A replacement goes to the next paddy after the latest known turn that approved. The proposer gives
   the one that's next in line 15 seconds from the proposal to answer.
@@ -45,3 +43,23 @@
 - A message to a controller that's down is dropped, but isn't counted as lost by the network.
   If it was the token, the pause after the restart says that the paddy missed it, even if the network
   also lost other copies.
+- A paddy's share is `--turn`, unless `--share` gives it its own. Without `--make-up`, a turn is always
+  allowed its share.
+- The run starts in lap 1. A token begins the next lap when its paddy is numbered no higher than the
+  paddy whose turn it follows. For a replacement that's the latest known turn, even if it was only
+  announced.
+- In lap L a paddy is due L shares in all, even if it was skipped, down or cut off for whole laps.
+- Each gate's meter counts every second that it's open, even while its controller is down. Only that
+  controller can read it.
+- With `--make-up TIME`, a turn is allowed what the paddy is due less all that it has drawn, but at
+  most its share plus TIME, and at least half its share, rounded up to a second. That's fixed when the
+  gate opens, and what's left over carries on. So a paddy with a share of 1s that gets ahead stays ahead.
+- A turn that's allowed more or less than its share says so in the report, even if it's then cut short.
+- With `--share` or `--make-up`, the table of paddies has three more columns, even if every share
+  equals `--turn`.
+- `Owed` is what a paddy is due less what it drew, with a minus if it's ahead. If the last turn that
+  opened a gate was in lap L, that paddy and those numbered below it are due L shares, and the rest
+  L − 1. If no gate opened, nothing is due.
+- `Longest dry` is the longest unbroken time that a gate was shut, counting the run's start and end.
+- The TIME of `--share` and `--make-up` is whole seconds, and at least 1s. Anything else, a paddy that
+  isn't on the canal, or two shares for one paddy, even equal ones, exits with 2 and names the option.
