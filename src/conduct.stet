@@ -18,14 +18,14 @@ pub spec fn is_well_formed(controller: Controller) -> Bool {
     :watering(witnesses) =>
       holds_own_token(controller, witnesses) and is_majority(witnesses.answered)
     :proposing(poll) => memory.promised.issuer == controller.paddy
-      and poll.approvals.answered.size == controller.plan.paddies
+      and poll.approvals.answered.size == controller.paddies
   }
 }
 
 spec fn holds_own_token(controller: Controller, witnesses: Roll) -> Bool {
   controller.memory.latest.holder == controller.paddy
     and controller.memory.latest.generation == controller.memory.promised
-    and witnesses.answered.size == controller.plan.paddies
+    and witnesses.answered.size == controller.paddies
 }
 
 pub spec fn is_new(controller: Controller) -> Bool {
@@ -41,7 +41,8 @@ pub spec data Step { before: Controller, heard: Message?, after: Controller, sen
 
 pub spec fn Step.is_allowed(self) -> Bool {
   @after.paddy == @before.paddy
-    and @after.plan == @before.plan
+    and @after.paddies == @before.paddies
+    and @after.ration == @before.ration
     and is_well_formed(@after)
     and @keeps_promises()
     and @earns_role()

@@ -11,6 +11,7 @@
 // so the token is replaced when that gate's own controller has approved too, however long it takes.
 import ./conduct { Step, is_new, is_well_formed }
 import ./messages { Generation, Message, Paddy, Token, first_token }
+import ./ration { Ration }
 import ./roll { Roll }
 
 // These are in seconds. They decide how soon watering resumes, and never whether it's safe.
@@ -21,8 +22,16 @@ const grace_period = 15    // before a replacement skips the paddy that's next i
 
 pub type Positive = Int where it >= 1
 
-// Every controller on the canal is set up with the same plan.
-pub data Plan { paddies: Positive, turn_seconds: Positive }
+// Every controller on the canal is set up from the same plan, and keeps only its own part of it.
+pub data Plan {
+  paddies: Positive,
+  turn_seconds: Positive,  // The share of a paddy that isn't in `shares`.
+  shares: Map<Paddy, Positive> = Map(),
+}
+
+pub fn Plan.ration(self, paddy: Paddy) -> Ration {
+  Ration { share: @shares.get(paddy) else @turn_seconds }
+}
 
 // All that a controller remembers across a crash.
 pub data Memory {
@@ -45,8 +54,9 @@ pub type Role =
   | proposing(Poll)
 
 pub type Controller {
-  pub readonly plan: Plan,
+  pub readonly paddies: Positive,
   pub readonly paddy: Paddy,
+  pub readonly ration: Ration,
   pub readonly memory: Memory,
   pub readonly role: Role,
   seconds_in_role: Int = 0,
@@ -54,19 +64,21 @@ pub type Controller {
 
 // Returns a newly installed controller. The first paddy starts with the token.
 pub fn Controller.new(plan: Plan, paddy: Paddy) -> Controller {
-  claim result.plan == plan and result.paddy == paddy and is_new(result)
+  claim result.paddies == plan.paddies and result.paddy == paddy and is_new(result)
+  claim result.ration == plan.ration(paddy)
 
   memory = Memory { promised: first_token.generation, latest: first_token }
-  if paddy != first_token.holder { return Controller { plan, paddy, memory, role: :waiting } }
+  idle = Controller.restarted(plan, paddy, memory)
+  if paddy != first_token.holder { return idle }
 
   // No message brings the first token, so its announcement is due at the first tick.
   witnesses = Roll.new(plan.paddies, paddy)
-  Controller { plan, paddy, memory, role: :asking(witnesses), seconds_in_role: resend_interval - 1 }
+  Controller { ..idle, role: :asking(witnesses), seconds_in_role: resend_interval - 1 }
 }
 
 // A controller that restarts holds no token, so it shuts its gate.
 pub fn Controller.restarted(plan: Plan, paddy: Paddy, memory: Memory) -> Controller {
-  Controller { plan, paddy, memory, role: :waiting }
+  Controller { paddies: plan.paddies, paddy, ration: plan.ration(paddy), memory, role: :waiting }
 }
 
 pub fn Controller.wants_gate_open(self) -> Bool { @role is :watering(_) }
@@ -111,7 +123,7 @@ fn Controller.is_outdated(self, token: Token) -> Bool {
 fn Controller.take_token(edit self, token: Token) -> Message? {
   if token.holder != @paddy or @is_outdated(token) or token == @memory.latest { return none }
   @memory = Memory { promised: token.generation, latest: token }
-  @become(:asking(Roll.new(@plan.paddies, @paddy)))
+  @become(:asking(Roll.new(@paddies, @paddy)))
   :announce(token)
 }
 
@@ -157,7 +169,7 @@ pub fn Controller.tick(edit self) -> Message? {
       @become(:watering(witnesses))
       none
     }
-    :watering(witnesses) if @seconds_in_role >= @plan.turn_seconds => {
+    :watering(witnesses) if @seconds_in_role >= @ration.share => {
       @hand_over(@memory.latest.generation, @memory.latest, witnesses)
     }
     :proposing(poll) if poll.permits_replacement() and not @awaits_next_in_line(poll) => {
@@ -182,17 +194,17 @@ fn Controller.hand_over(
 
 // One lost approval shouldn't cost a paddy its turn.
 fn Controller.awaits_next_in_line(self, poll: Poll) -> Bool {
-  next_in_line = (poll.latest.holder + 1) % @plan.paddies
+  next_in_line = (poll.latest.holder + 1) % @paddies
   @seconds_in_role < grace_period and not poll.approvals.has(next_in_line)
 }
 
 fn Controller.patience(self) -> Int {
-  silence_limit + stagger * (@paddy - @memory.latest.holder).floor_mod(@plan.paddies)
+  silence_limit + stagger * (@paddy - @memory.latest.holder).floor_mod(@paddies)
 }
 
 fn Controller.propose(edit self) -> Message {
   @memory.promised = Generation { round: @memory.promised.round + 1, issuer: @paddy }
-  @become(:proposing(Poll { approvals: Roll.new(@plan.paddies, @paddy), latest: @memory.latest }))
+  @become(:proposing(Poll { approvals: Roll.new(@paddies, @paddy), latest: @memory.latest }))
   :propose(@memory.promised)
 }
 

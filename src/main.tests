@@ -73,6 +73,15 @@ test "an option that's out of range is refused" with scenarios {
     ("--crash 1@-1m+5m", "has to be PADDY@START+LENGTH"),
     ("--cut 1@1m+0s", "has to be PADDY@START+LENGTH"),
     ("--for 1500ms", "--for: has to be whole seconds"),
+    ("--paddies 3 --share 4=5m", "--share names a paddy that isn't on the canal"),
+    ("--paddies 3 --share 2=5m --share 2=5m", "--share gives one paddy two shares"),
+    ("--share 2=5m --share 1=5m --share 02=6m", "--share gives one paddy two shares"),
+    ("--share 0=5m", "--share has to be PADDY=TIME"),
+    ("--share 2", "--share has to be PADDY=TIME"),
+    ("--share 2=", "--share has to be PADDY=TIME"),
+    ("--share 2=0s", "--share has to be PADDY=TIME"),
+    ("--share 2=-5m", "--share has to be PADDY=TIME"),
+    ("--share 2=1500ms", "--share has to be PADDY=TIME"),
   )
   with_tool(() => {
     result = run_command(arguments)

@@ -16,7 +16,8 @@ fn is_whole_seconds(duration: Duration) -> Bool { duration.micros() % 1_000_000 
 // when and why any pauses happened. There are no faults unless you ask for them.
 pub data Options {
   paddies: Count = 5,           // how many paddies share the canal
-  turn: Seconds = 10m,          // how long each waters
+  turn: Seconds = 10m,          // how long each waters, unless it has its own share
+  share: List<ShareOption>,     // give a paddy its own length of turn, as in 2=15m for paddy 2
   length: Seconds = 1h,         // how long to simulate
   seed: Int = 1,                // the same seed gives the same run
   loss: Percent = 0,            // the share of messages that are lost
@@ -29,10 +30,14 @@ pub data Options {
   crash: List<OutageOption>,    // crash a controller, as in 2@15m+5m for paddy 2, from 15m, for 5m
   cut: List<OutageOption>,      // cut a controller off from the network, in the same way
 }
-  where names_only_paddies(crash, paddies), "--crash names a paddy that isn't on the canal",
+  where share.all(option => option.number <= paddies),
+    "--share names a paddy that isn't on the canal",
+    names_each_once(share), "--share gives one paddy two shares",
+    names_only_paddies(crash, paddies), "--crash names a paddy that isn't on the canal",
     names_only_paddies(cut, paddies), "--cut names a paddy that isn't on the canal"
 
 pub Options is cli.Cli {
+  share as "--share PADDY=TIME",
   length as "--for",
   loss as "--loss PERCENT",
   late as "--late PERCENT",
@@ -43,7 +48,11 @@ pub Options is cli.Cli {
 
 pub fn Options.scenario(self) -> Scenario {
   Scenario {
-    plan: Plan { paddies: @paddies, turn_seconds: @turn.seconds() },
+    plan: Plan {
+      paddies: @paddies,
+      turn_seconds: @turn.seconds(),
+      shares: Map.of(@share, option => (option.number - 1, option.length.seconds())),
+    },
     seconds: @length.seconds(),
     seed: @seed,
     faults: Faults {
@@ -58,6 +67,29 @@ pub fn Options.scenario(self) -> Scenario {
     crashes: @crash.map(option => option.outage()),
     cuts: @cut.map(option => option.outage()),
   }
+}
+
+// A share as the user writes it, with paddies counted from 1.
+pub type ShareOption { number: Count, length: Seconds }
+
+pub ShareOption is Shown {
+  fn text(self) -> Text { "{@number}={@length}" }
+}
+
+pub ShareOption is FromText {
+  misfit = "has to be PADDY=TIME in whole seconds, and at least 1s, such as 2=15m"
+
+  fn read(text: Str) -> ShareOption? {
+    (number, some(length)) = text.cut('=') else return none
+    ShareOption {
+      number: try Count.of(try number.to_int()),
+      length: try Seconds.of(try time.parse_duration(length)),
+    }
+  }
+}
+
+fn names_each_once(shares: [ShareOption]) -> Bool {
+  Set.of(shares.map(share => share.number)).size == shares.size
 }
 
 // An outage as the user writes it, with paddies counted from 1.

@@ -15,6 +15,7 @@ pub type Delivery =
   | heard
 
 pub type Ring {
+  pub readonly plan: Plan,
   pub readonly sluices: List<Sluice>,
   // The latest token that anyone has made, and its fate. Only observers can see these.
   pub readonly newest: Token = first_token,
@@ -44,6 +45,10 @@ pub type Ring {
   claim every a in 0..@turns.size {
     every b in 0..a { @turns[b] < @turns[a] }
   }
+
+  // Each controller goes by its own paddy's ration, even after a crash.
+  claim @sluices.size == @plan.paddies
+  claim every paddy, sluice in @sluices { sluice.controller.ration == @plan.ration(paddy) }
 
   // These are why.
   claim every token in @turns {
@@ -86,7 +91,7 @@ pub spec fn only_acted(before: [Sluice], after: [Sluice], paddy: Int) -> Bool {
 pub fn Ring.new(plan: Plan) -> Ring {
   sluices =
     List.filled_by(plan.paddies, paddy => Sluice { controller: Controller.new(plan, paddy) })
-  Ring { sluices }
+  Ring { plan, sluices }
 }
 
 // Lets one second pass for one controller, and returns what it sends.
@@ -231,8 +236,7 @@ pub fn Ring.restart(edit self, paddy: Paddy) {
   claim @sluices == (old @sluices).with_item_at(paddy, @sluices[paddy])
 
   spec world = world_of(@sluices, @newest, @sent)
-  crashed = @sluices[paddy].controller
-  controller = Controller.restarted(crashed.plan, paddy, crashed.memory)
+  controller = Controller.restarted(@plan, paddy, @sluices[paddy].controller.memory)
   @sluices[paddy] = Sluice { controller, is_open: controller.wants_gate_open() }
 
   spec step = Step {

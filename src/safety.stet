@@ -27,7 +27,7 @@ pub spec fn World.accounts_for(self, paddy: Int) -> Bool {
   controller = @controllers.get(paddy) else return false
   memory = controller.memory
   controller.paddy == paddy
-    and controller.plan.paddies == @controllers.size
+    and controller.paddies == @controllers.size
     and is_well_formed(controller)
     and @sent.has(:pass(memory.latest))
     and match controller.role {

@@ -184,7 +184,7 @@ test "once faults clear, the paddies take their turns in order again" (
 
 // Once the faults are over, it may take one timeout, one turn and one vote until all is in order.
 fn Simulation.expect_recovery(edit self) {
-  Plan { paddies, turn_seconds } = @scenario.plan
+  Plan { paddies, turn_seconds, .. } = @scenario.plan
   _ = @run_for(turn_seconds + 90)
 
   handover = if paddies == 1 { 1 } else { 3 }  // A lone paddy needs no witness but itself.

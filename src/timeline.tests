@@ -24,6 +24,22 @@ test "a calm run has only turns and handovers" {
   ]
 }
 
+// Returns each turn's paddy, and how long it watered with its controller up.
+fn turn_lengths(scenario: Scenario) -> List<(Int, Int)> {
+  var lengths = List<(Int, Int)>()
+  for span in Timeline.of(scenario).spans {
+    if span.status is :watering(paddy) { lengths.push((paddy, span.end - span.start)) }
+  }
+
+  lengths
+}
+
+test "each paddy waters for its own share, even after a restart" {
+  plan = Plan { paddies: 3, turn_seconds: 20, shares: Map.of_pairs([(1, 45), (2, 1)]) }
+  expect turn_lengths(Scenario { ..calm, plan, crashes: [outage(1, 80, 85)] })[..6]
+    == [(0, 20), (1, 45), (2, 1), (0, 20), (1, 45), (2, 1)]
+}
+
 test "a lost token, and a lost announcement, are told apart" {
   expect between_turns(Scenario { ..calm, cuts: [outage(1, 22, 23)] })
     == [:paused(:handover(1)), :paused(:token_late(1)), :paused(:unwitnessed(1))]
