@@ -187,7 +187,7 @@ fn Controller.hand_over(
   previous: Token,
   present: Roll,
 ) -> Message {
-  token = Token { generation, turn: previous.turn + 1, holder: present.next_after(previous.holder) }
+  token = previous.followed_by(present.next_after(previous.holder), generation)
   @become(:passing(token))
   :pass(token)
 }

@@ -78,7 +78,7 @@ test "a majority can't replace the token while the latest holder is silent" {
   expect proposer.only_proposes()
 
   _ = proposer.receive(:approve(proposal, 1, second_token))
-  expect proposer.tick() == :pass(Token { generation: proposal, turn: 2, holder: 2 })
+  expect proposer.tick() == :pass(Token { generation: proposal, turn: 2, holder: 2, lap: 1 })
 }
 
 test "the latest holder's word can't replace the token without a majority" {
@@ -92,7 +92,15 @@ test "a replacement waits a little for the paddy that's next in line, and then s
   var proposer = proposing()
   for paddy in [0, 3] { _ = proposer.receive(:approve(proposal, paddy, first_token)) }
   expect proposer.run_for(14).all(message => message == :propose(proposal))
-  expect proposer.tick() == :pass(Token { generation: proposal, turn: 1, holder: 2 })
+  expect proposer.tick() == :pass(Token { generation: proposal, turn: 1, holder: 2, lap: 1 })
+}
+
+test "a replacement begins the next lap if it's numbered no higher than the latest known turn" {
+  (previous, holder, lap) = each((1, 2, 7), (2, 3, 7), (3, 1, 8))
+  latest = Token { ..first_token, turn: 30, holder: previous, lap: 7 }
+  var proposer = proposing()
+  for paddy in [1, 3] { _ = proposer.receive(:approve(proposal, paddy, latest)) }
+  expect proposer.run_for(15).has(:pass(Token { generation: proposal, turn: 31, holder, lap }))
 }
 
 test "a holder confirms nothing until its turn is over" {

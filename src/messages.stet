@@ -8,12 +8,28 @@ pub data Generation { round: Int, issuer: Paddy }
 
 // The right to take one turn. Each handover makes a token that's later than the one before it, and
 // a replacement is later than every token of an earlier generation.
-pub data Token { generation: Generation, turn: Int, holder: Paddy }
+pub data Token { generation: Generation, turn: Int, holder: Paddy, lap: Int }
 
 pub Generation is Ordered
 pub Token is Ordered
 
-pub const first_token = Token { generation: Generation { round: 0, issuer: 0 }, turn: 0, holder: 0 }
+pub const first_token = Token {
+  generation: Generation { round: 0, issuer: 0 },
+  turn: 0,
+  holder: 0,
+  lap: 1,
+}
+
+// Returns the token for the turn that follows this one. It begins the next lap if its paddy is
+// numbered no higher.
+pub fn Token.followed_by(self, holder: Paddy, generation: Generation) -> Token {
+  Token {
+    generation,
+    turn: @turn + 1,
+    holder,
+    lap: if holder <= @holder { @lap + 1 } else { @lap },
+  }
+}
 
 pub type Message =
   | pass(Token)                       // It's your turn.

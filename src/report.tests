@@ -17,7 +17,7 @@ test reason_text {
 }
 
 test "a replacement names its proposer and the gate that confirmed, and not the new holder" {
-  token = Token { generation: Generation { round: 9, issuer: 1 }, turn: 8, holder: 2 }
+  token = Token { generation: Generation { round: 9, issuer: 1 }, turn: 8, holder: 2, lap: 3 }
   expect event_text(:replaced(token, 4, 6))
     == "paddy 2 replaces the token: 4 approved, and paddy 7 confirmed its gate shut"
 }

@@ -26,6 +26,7 @@ fn Bench.record(edit self, paddy: Paddy, was_open: Bool, message: Message?) {
     token = @holding[paddy] else panic("a gate opened with no token")
     expect token.holder == paddy and token.generation == @current.generation
     expect not @used.has(token)
+    expect @used.all(earlier => (earlier.lap, earlier.holder) < (token.lap, paddy))
     @used.add(token)
     @turns.push(paddy)
   }
@@ -101,6 +102,7 @@ test "with no faults, the turns go around the ring in order" {
   bench.run(100)
   expect bench.turns.size >= 12 and bench.current == first_token
   for index, paddy in bench.turns { expect paddy == index % paddies }
+  for index, token in bench.used.keys() { expect token.lap == index / paddies + 1 }
 }
 
 test "a crash leaves the gate open, and nobody else draws until it's confirmed shut" {

@@ -74,7 +74,7 @@ const rivals = Scenario {
 
 test "a slow proposer's token isn't reported as a replacement, and opens nothing" {
   var simulation = Simulation.new(rivals)
-  winner = Token { generation: Generation { round: 1, issuer: 3 }, turn: 1, holder: 1 }
+  winner = Token { generation: Generation { round: 1, issuer: 3 }, turn: 1, holder: 1, lap: 1 }
   expect simulation.run_for(58).events.filter(event => event is :replaced(_, _, _))
     == [:replaced(winner, 4, 0)]
 
