@@ -6,7 +6,12 @@ import ./controller { Controller, Plan }
 import ./messages { Message, Paddy, Token, first_token }
 import ./safety { World }
 
-pub data Sluice { controller: Controller, is_up: Bool = true, is_open: Bool = false }
+pub data Sluice {
+  controller: Controller,
+  is_up: Bool = true,
+  is_open: Bool = false,
+  meter: Int = 0,  // How many seconds the gate has been open. It works without the controller.
+}
 
 // What has become of a token since it was made.
 pub type Delivery =
@@ -80,10 +85,12 @@ pub spec fn with_message(sent: [Message], message: Message?) -> [Message] {
   if message is some(added) { sent + [added] } else { sent }
 }
 
-// Only this paddy's sluice may have changed, and not even that if its controller is down.
+// Only this paddy's sluice may have changed, and not even that if its controller is down. No meter
+// has moved.
 pub spec fn only_acted(before: [Sluice], after: [Sluice], paddy: Int) -> Bool {
   after.size == before.size and every index, sluice in before {
     after[index].is_up == sluice.is_up
+      and after[index].meter == sluice.meter
       and (after[index] == sluice or (index == paddy and sluice.is_up))
   }
 }
@@ -233,11 +240,16 @@ pub fn Ring.restart(edit self, paddy: Paddy) {
   claim @sluices[paddy].is_up and not @sluices[paddy].is_open
   claim @sluices[paddy].controller.memory == old @sluices[paddy].controller.memory
   claim @sluices[paddy].controller.role is :waiting
+  claim @sluices[paddy].meter == old @sluices[paddy].meter
   claim @sluices == (old @sluices).with_item_at(paddy, @sluices[paddy])
 
   spec world = world_of(@sluices, @newest, @sent)
   controller = Controller.restarted(@plan, paddy, @sluices[paddy].controller.memory)
-  @sluices[paddy] = Sluice { controller, is_open: controller.wants_gate_open() }
+  @sluices[paddy] = Sluice {
+    controller,
+    is_open: controller.wants_gate_open(),
+    meter: @sluices[paddy].meter,
+  }
 
   spec step = Step {
     before: world.controllers[paddy],
@@ -247,6 +259,19 @@ pub fn Ring.restart(edit self, paddy: Paddy) {
   }
 
   proof safety.step_keeps_safety(world, world_of(@sluices, @newest, @sent), step)
+}
+
+// Lets one real second's water flow, whatever the controllers' clocks say.
+pub fn Ring.flow(edit self) {
+  claim identical(self, Ring { ..old self, sluices: @sluices })
+
+  // An open gate's meter counts that second, even if its controller is down. Nothing else changes.
+  claim @sluices.size == old @sluices.size and every paddy, sluice in old @sluices {
+    @sluices[paddy] == Sluice { ..sluice, meter: @sluices[paddy].meter }
+      and @sluices[paddy].meter == sluice.meter + if sluice.is_open { 1 } else { 0 }
+  }
+
+  if @drawing() is some(paddy) { @sluices[paddy].meter += 1 }
 }
 
 // Returns the paddy whose gate is open.

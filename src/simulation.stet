@@ -79,6 +79,7 @@ pub fn Simulation.step(edit self) -> List<Event> {
     if @tick(paddy) is some(event) { events.push(event) }
   }
 
+  @ring.flow()
   @now += 1
   events
 }

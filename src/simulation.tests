@@ -50,6 +50,13 @@ test "overlapping crashes make one outage, and the token is replaced after it" {
   expect after.turns == [1] and after.events is [:restarted(0), :replaced(_, 5, 0)]
 }
 
+test "a meter counts while its controller is down, and keeps its count over the restart" {
+  var simulation =
+    Simulation.new(Scenario { ..calm, crashes: [Outage { paddy: 1, start: 30, end: 90 }] })
+  _ = simulation.run_for(91)
+  expect simulation.ring.sluices.map(sluice => sluice.meter) == [20, 65, 0, 0, 0]
+}
+
 fn Simulation.timed_events(edit self, seconds: Int) -> List<(Int, Event)> {
   var events = List<(Int, Event)>()
   for _ in 0..seconds {
