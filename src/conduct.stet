@@ -7,7 +7,7 @@ import ./roll { Roll }
 pub spec fn is_majority(flags: [Bool]) -> Bool { 2 * flags.count(flag => flag) > flags.size }
 
 pub spec fn is_holding(controller: Controller) -> Bool {
-  controller.role is :asking(_) | :watering(_)
+  controller.role is :asking(_) | :watering(_, _)
 }
 
 pub spec fn is_well_formed(controller: Controller) -> Bool {
@@ -15,7 +15,7 @@ pub spec fn is_well_formed(controller: Controller) -> Bool {
   memory.latest.generation <= memory.promised and match controller.role {
     :waiting | :passing(_) => true
     :asking(witnesses) => holds_own_token(controller, witnesses)
-    :watering(witnesses) =>
+    :watering(witnesses, _) =>
       holds_own_token(controller, witnesses) and is_majority(witnesses.answered)
     :proposing(poll) => memory.promised.issuer == controller.paddy
       and poll.approvals.answered.size == controller.paddies
@@ -62,8 +62,8 @@ pub spec fn Step.keeps_promises(self) -> Bool {
 pub spec fn Step.earns_role(self) -> Bool {
   match @after.role {
     :waiting => true
-    :asking(witnesses) => @before.role is not :watering(_) and @earns_witnesses(witnesses)
-    :watering(witnesses) => @earns_witnesses(witnesses)
+    :asking(witnesses) => @before.role is not :watering(_, _) and @earns_witnesses(witnesses)
+    :watering(witnesses, _) => @earns_witnesses(witnesses)
     :passing(token) => @before.role == :passing(token) or @sent == :pass(token)
     :proposing(poll) => @earns_poll(poll)
   }
@@ -74,7 +74,7 @@ pub spec fn Step.earns_role(self) -> Bool {
 pub spec fn Step.earns_witnesses(self, witnesses: Roll) -> Bool {
   token = @after.memory.latest
   if token != @before.memory.latest { return is_alone(witnesses, @after) }
-  :asking(earlier) | :watering(earlier) = @before.role else return false
+  :asking(earlier) | :watering(earlier, _) = @before.role else return false
   every paddy, has_answered in witnesses.answered {
     if has_answered {
       earlier.answered.get(paddy) == true or @heard == :witness(token, paddy)
@@ -126,7 +126,7 @@ pub spec fn Step.may_pass(self, token: Token) -> Bool {
   match @before.role {
     :waiting | :asking(_) => false
     :passing(earlier) => token == earlier
-    :watering(_) => token.generation == memory.latest.generation and token > memory.latest
+    :watering(_, _) => token.generation == memory.latest.generation and token > memory.latest
     :proposing(poll) => token.generation == memory.promised
       and is_majority(poll.approvals.answered)
       and poll.approvals.answered.get(poll.latest.holder) == true

@@ -9,6 +9,9 @@
 // turn that it knows of. Once a majority has approved, a turn that none of them knows of can't get
 // its witnesses, and the turns before the latest one are over. That leaves the latest turn's gate,
 // so the token is replaced when that gate's own controller has approved too, however long it takes.
+//
+// Lost water is made up from the token's lap and the gate's meter alone. There's no debt to
+// remember or to pass on, so no crash or repeated message can have one paid twice.
 import ./conduct { Step, is_new, is_well_formed }
 import ./messages { Generation, Message, Paddy, Token, first_token }
 import ./ration { Ration }
@@ -27,10 +30,11 @@ pub data Plan {
   paddies: Positive,
   turn_seconds: Positive,  // The share of a paddy that isn't in `shares`.
   shares: Map<Paddy, Positive> = Map(),
+  make_up: Positive? = none,
 }
 
 pub fn Plan.ration(self, paddy: Paddy) -> Ration {
-  Ration { share: @shares.get(paddy) else @turn_seconds }
+  Ration { share: @shares.get(paddy) else @turn_seconds, make_up: @make_up }
 }
 
 // All that a controller remembers across a crash.
@@ -48,8 +52,9 @@ pub fn Poll.permits_replacement(self) -> Bool {
 
 pub type Role =
   | waiting
-  | asking(witnesses: Roll)    // It holds the token, and its gate is still shut.
-  | watering(witnesses: Roll)  // This is the only role in which the gate is open.
+  | asking(witnesses: Roll)  // It holds the token, and its gate is still shut.
+  // This is the only role in which the gate is open.
+  | watering(witnesses: Roll, allowed: Positive)
   | passing(Token)
   | proposing(Poll)
 
@@ -81,7 +86,7 @@ pub fn Controller.restarted(plan: Plan, paddy: Paddy, memory: Memory) -> Control
   Controller { paddies: plan.paddies, paddy, ration: plan.ration(paddy), memory, role: :waiting }
 }
 
-pub fn Controller.wants_gate_open(self) -> Bool { @role is :watering(_) }
+pub fn Controller.wants_gate_open(self) -> Bool { @role is :watering(_, _) }
 
 fn Controller.become(edit self, take role: Role) {
   @role = role
@@ -146,7 +151,7 @@ fn Controller.approve(edit self, generation: Generation) -> Message? {
 // Witnesses still count after the gate opens, since they show who's there to take the next turn.
 fn Controller.count_witness(edit self, token: Token, by: Paddy) {
   if token != @memory.latest { return }
-  if edit @role is :asking(witnesses) | :watering(witnesses) { witnesses.add(by) }
+  if edit @role is :asking(witnesses) | :watering(witnesses, _) { witnesses.add(by) }
 }
 
 fn Controller.count_approval(edit self, generation: Generation, by: Paddy, latest: Token) {
@@ -157,8 +162,8 @@ fn Controller.count_approval(edit self, generation: Generation, by: Paddy, lates
   }
 }
 
-// Lets one second pass.
-pub fn Controller.tick(edit self) -> Message? {
+// Lets one second pass. `meter` is what its own gate's meter reads.
+pub fn Controller.tick(edit self, meter: Int) -> Message? {
   claim if is_well_formed(old self) {
     Step { before: old self, heard: none, after: self, sent: result }.is_allowed()
   }
@@ -166,10 +171,10 @@ pub fn Controller.tick(edit self) -> Message? {
   @seconds_in_role += 1
   match @role {
     :asking(witnesses) if witnesses.is_majority() => {
-      @become(:watering(witnesses))
+      @become(:watering(witnesses, @ration.allowance(@memory.latest.lap, meter)))
       none
     }
-    :watering(witnesses) if @seconds_in_role >= @ration.share => {
+    :watering(witnesses, allowed) if @seconds_in_role >= allowed => {
       @hand_over(@memory.latest.generation, @memory.latest, witnesses)
     }
     :proposing(poll) if poll.permits_replacement() and not @awaits_next_in_line(poll) => {
@@ -212,7 +217,7 @@ fn Controller.propose(edit self) -> Message {
 fn Controller.reminder(self) -> Message? {
   match @role {
     :waiting => none
-    :asking(_) | :watering(_) => :announce(@memory.latest)
+    :asking(_) | :watering(_, _) => :announce(@memory.latest)
     :passing(token) => :pass(token)
     :proposing(_) => :propose(@memory.promised)
   }

@@ -6,7 +6,7 @@ const proposal = Generation { round: 1, issuer: 2 }
 fn Controller.run_for(edit self, seconds: Int) -> List<Message> {
   var sent = List<Message>()
   for _ in 0..seconds {
-    if @tick() is some(message) { sent.push(message) }
+    if @tick(0) is some(message) { sent.push(message) }
   }
 
   sent
@@ -16,7 +16,7 @@ fn Controller.run_for(edit self, seconds: Int) -> List<Message> {
 fn watering_with(witnesses: [Paddy]) -> Controller {
   var holder = Controller.new(plan, 0)
   for paddy in witnesses { _ = holder.receive(:witness(first_token, paddy)) }
-  _ = holder.tick()
+  _ = holder.tick(0)
   expect holder.wants_gate_open()
   holder
 }
@@ -31,7 +31,7 @@ test "the holder opens its gate only once a majority has witnessed its turn" {
   expect not holder.wants_gate_open()
 
   _ = holder.receive(:witness(second_token, 3))
-  _ = holder.tick()
+  _ = holder.tick(0)
   expect holder.wants_gate_open()
 }
 
@@ -39,8 +39,20 @@ test "a turn ends on time, and the token skips a paddy that was silent throughou
   var holder = watering_with([2, 4])
   _ = holder.run_for(9)
   expect holder.wants_gate_open()
-  expect holder.tick() == :pass(Token { ..second_token, holder: 2 })
+  expect holder.tick(0) == :pass(Token { ..second_token, holder: 2 })
   expect not holder.wants_gate_open()
+}
+
+test "a turn's length is fixed when the gate opens, from the token's lap and the meter" {
+  (meter, length) = each((0, 14), (18, 12), (20, 10), (23, 7), (500, 5))
+  token = Token { ..second_token, lap: 3 }
+  var holder = Controller.new(Plan { ..plan, make_up: 4 }, 1)
+  _ = holder.receive(:pass(token))
+  for paddy in [2, 3] { _ = holder.receive(:witness(token, paddy)) }
+  for second in 0..=length {
+    _ = holder.tick(meter + second)
+    expect holder.wants_gate_open() == (second < length)
+  }
 }
 
 test "the token is sent again until its new holder announces it" {
@@ -63,7 +75,7 @@ test "a repeated token, another paddy's token and an old announcement are ignore
 fn proposing() -> Controller {
   var proposer = Controller.new(plan, 2)
   expect proposer.run_for(35).is_empty()
-  expect proposer.tick() == :propose(proposal)
+  expect proposer.tick(0) == :propose(proposal)
   proposer
 }
 
@@ -78,7 +90,7 @@ test "a majority can't replace the token while the latest holder is silent" {
   expect proposer.only_proposes()
 
   _ = proposer.receive(:approve(proposal, 1, second_token))
-  expect proposer.tick() == :pass(Token { generation: proposal, turn: 2, holder: 2, lap: 1 })
+  expect proposer.tick(0) == :pass(Token { generation: proposal, turn: 2, holder: 2, lap: 1 })
 }
 
 test "the latest holder's word can't replace the token without a majority" {
@@ -92,7 +104,7 @@ test "a replacement waits a little for the paddy that's next in line, and then s
   var proposer = proposing()
   for paddy in [0, 3] { _ = proposer.receive(:approve(proposal, paddy, first_token)) }
   expect proposer.run_for(14).all(message => message == :propose(proposal))
-  expect proposer.tick() == :pass(Token { generation: proposal, turn: 1, holder: 2, lap: 1 })
+  expect proposer.tick(0) == :pass(Token { generation: proposal, turn: 1, holder: 2, lap: 1 })
 }
 
 test "a replacement begins the next lap if it's numbered no higher than the latest known turn" {

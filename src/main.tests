@@ -76,6 +76,9 @@ test "an option that's out of range is refused" with scenarios {
     ("--paddies 3 --share 4=5m", "--share names a paddy that isn't on the canal"),
     ("--paddies 3 --share 2=5m --share 2=5m", "--share gives one paddy two shares"),
     ("--share 2=5m --share 1=5m --share 02=6m", "--share gives one paddy two shares"),
+    ("--make-up 0s", "--make-up: has to be whole seconds"),
+    ("--make-up 1500ms", "--make-up: has to be whole seconds"),
+    ("--make-up soon", "--make-up has to be a length of time"),
     ("--share 0=5m", "--share has to be PADDY=TIME"),
     ("--share 2", "--share has to be PADDY=TIME"),
     ("--share 2=", "--share has to be PADDY=TIME"),

@@ -18,6 +18,7 @@ pub data Options {
   paddies: Count = 5,           // how many paddies share the canal
   turn: Seconds = 10m,          // how long each waters, unless it has its own share
   share: List<ShareOption>,     // give a paddy its own length of turn, as in 2=15m for paddy 2
+  make_up: Seconds?,            // make up lost water, in turns up to this much longer than a share
   length: Seconds = 1h,         // how long to simulate
   seed: Int = 1,                // the same seed gives the same run
   loss: Percent = 0,            // the share of messages that are lost
@@ -52,6 +53,7 @@ pub fn Options.scenario(self) -> Scenario {
       paddies: @paddies,
       turn_seconds: @turn.seconds(),
       shares: Map.of(@share, option => (option.number - 1, option.length.seconds())),
+      make_up: if @make_up is some(extra) { extra.seconds() } else { none },
     },
     seconds: @length.seconds(),
     seed: @seed,

@@ -27,10 +27,15 @@ test "each option sets its own part of the scenario" {
     --paddies 7 --turn 2m --for 3h --seed -4 --loss 11 --late 12 --repeat 13 --max-delay 14s
     --crash-every 15m --max-downtime 16s --faults-until 2h
     --crash 7@1m+5s --crash 1@0s+1h --cut 3@20s+1m30s
-    --share 7=17s --share 1=18m
+    --share 7=17s --share 1=18m --make-up 19s
     """
   expect scenario_of(arguments) == Scenario {
-    plan: Plan { paddies: 7, turn_seconds: 120, shares: Map.of_pairs([(6, 17), (0, 1080)]) },
+    plan: Plan {
+      paddies: 7,
+      turn_seconds: 120,
+      shares: Map.of_pairs([(6, 17), (0, 1080)]),
+      make_up: 19,
+    },
     seconds: 10_800,
     seed: -4,
     faults: Faults {

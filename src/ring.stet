@@ -59,7 +59,9 @@ pub type Ring {
   claim every token in @turns {
     token < @newest or (token == @newest and has_begun_turn(@sluices, token))
   }
-  claim every sluice in @sluices { sluice.is_open == (sluice.controller.role is :watering(_)) }
+  claim every sluice in @sluices {
+    sluice.is_open == (sluice.controller.role is :watering(_, _))
+  }
   claim world_of(@sluices, @newest, @sent).is_safe()
 
   // A holder that hears the newest token takes it, unless it has agreed to replace it.
@@ -148,7 +150,7 @@ pub fn Ring.tick(edit self, paddy: Paddy) -> Message? {
 
   edit sluice = @sluices[paddy]
   spec was_open = sluice.is_open
-  message = sluice.controller.tick()
+  message = sluice.controller.tick(sluice.meter)
   sluice.is_open = sluice.controller.wants_gate_open()
   @turns = proof_only(if sluice.is_open and not was_open { @turns + [@newest] } else { @turns })
   if message is some(:pass(token)) and token > @newest {

@@ -32,9 +32,10 @@ pub spec fn World.accounts_for(self, paddy: Int) -> Bool {
     and @sent.has(:pass(memory.latest))
     and match controller.role {
       :waiting => true
-      :asking(witnesses) | :watering(witnesses) => every other, has_answered in witnesses.answered {
-        if has_answered { other == paddy or @has_witnessed(other, memory.latest) }
-      }
+      :asking(witnesses)
+        | :watering(witnesses, _) => every other, has_answered in witnesses.answered {
+          if has_answered { other == paddy or @has_witnessed(other, memory.latest) }
+        }
       :passing(token) => @sent.has(:pass(token))
       :proposing(poll) => @sent.has(:pass(poll.latest))
         and every other, has_answered in poll.approvals.answered {

@@ -40,6 +40,15 @@ test "each paddy waters for its own share, even after a restart" {
     == [(0, 20), (1, 45), (2, 1), (0, 20), (1, 45), (2, 1)]
 }
 
+test "lost water is made up, and water from a gate that was left open is paid back" {
+  plan = Plan { paddies: 3, turn_seconds: 20, make_up: 7 }
+
+  // The second paddy draws 2 seconds of its first 20, or 45.
+  (restart, lengths) = each((27, [1, 27, 27, 24, 20]), (70, [1, 10, 10, 15, 20]))
+  turns = turn_lengths(Scenario { ..calm, plan, seconds: 400, crashes: [outage(1, 26, restart)] })
+  expect turns.filter(turn => turn.0 == 1).map(turn => turn.1)[..5] == lengths
+}
+
 test "a lost token, and a lost announcement, are told apart" {
   expect between_turns(Scenario { ..calm, cuts: [outage(1, 22, 23)] })
     == [:paused(:handover(1)), :paused(:token_late(1)), :paused(:unwitnessed(1))]
@@ -149,7 +158,7 @@ fn Onlooker.watch_second(edit self) {
   for event in @simulation.step() {
     :crashed(paddy) = event else continue
     crashed = @simulation.ring.sluices[paddy].controller
-    if crashed.role is :asking(_) | :watering(_) { @dropped_tokens.add(crashed.memory.latest) }
+    if crashed.role is :asking(_) | :watering(_, _) { @dropped_tokens.add(crashed.memory.latest) }
     if crashed.role is :proposing(_) { @dropped_proposals.add(crashed.memory.promised) }
   }
 

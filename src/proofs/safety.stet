@@ -14,12 +14,12 @@ proof fn more_flags(fewer: [Bool], more: [Bool]) {
 // A majority has witnessed a watering controller's token, so no majority can refuse it.
 proof fn only_newest_waters(world: World, paddy: Int) {
   require world.is_safe(), 0 <= paddy < world.controllers.size
-  require world.controllers[paddy].role is :watering(_)
+  require world.controllers[paddy].role is :watering(_, _)
   claim world.controllers[paddy].memory.latest == world.newest and world.newest.holder == paddy
   claim not world.is_dead(world.newest)
 
   token = world.controllers[paddy].memory.latest
-  if world.controllers[paddy].role is :watering(witnesses) {
+  if world.controllers[paddy].role is :watering(witnesses, _) {
     prove every i in 0..world.controllers.size {
       not (witnesses.answered[i] and world.refusers(token)[i])
     }
@@ -76,7 +76,7 @@ proof fn newest_is_kept_or_dead(world: World, next: World, step: Step) {
     if step.before.role is :proposing(_) {
       replacement_kills_newest(world, next, step, token)
       dead_stays_dead(world, next, step, world.newest)
-    } else if step.before.role is :watering(_) {
+    } else if step.before.role is :watering(_, _) {
       only_newest_waters(world, step.before.paddy)
 
       // In an ordinary handover, the holder has just let go of the newest token.
@@ -95,7 +95,7 @@ proof fn new_message_is_true(world: World, next: World, step: Step, message: Mes
   claim next.bears_out(message)
 
   if message is :pass(token) {
-    if step.before.role is :watering(_) {
+    if step.before.role is :watering(_, _) {
       only_newest_waters(world, step.before.paddy)
     } else if step.before.role is :proposing(_) and token <= world.newest {
       slow_replacement_is_dead(world, next, step, token)
@@ -151,11 +151,11 @@ proof fn replacement_has_support(world: World, next: World, step: Step, token: T
 pub proof fn safety_means(world: World) {
   require world.is_safe()
   claim every paddy, controller in world.controllers {
-    if controller.role is :watering(_) {
+    if controller.role is :watering(_, _) {
       controller.memory.latest == world.newest and world.newest.holder == paddy
     }
   } by {
-    if controller.role is :watering(_) { only_newest_waters(world, paddy) }
+    if controller.role is :watering(_, _) { only_newest_waters(world, paddy) }
   }
 
   claim every message in world.sent {
@@ -169,7 +169,7 @@ pub proof fn takeover_is_approved(world: World, next: World, step: Step) {
   require world.is_safe(), world.steps_to(next, step)
   claim if next.newest.generation != world.newest.generation {
     is_majority(world.supporters(next.newest.generation))
-      and every controller in world.controllers { controller.role is not :watering(_) }
+      and every controller in world.controllers { controller.role is not :watering(_, _) }
   }
 
   claim if next.newest.generation != world.newest.generation {
@@ -181,7 +181,7 @@ pub proof fn takeover_is_approved(world: World, next: World, step: Step) {
   if next.newest.generation == world.newest.generation { return }
   replacement_has_support(world, next, step, next.newest)
   replacement_kills_newest(world, next, step, next.newest)
-  prove every paddy, controller in world.controllers { controller.role is not :watering(_) } by {
-    if controller.role is :watering(_) { only_newest_waters(world, paddy) }
+  prove every paddy, controller in world.controllers { controller.role is not :watering(_, _) } by {
+    if controller.role is :watering(_, _) { only_newest_waters(world, paddy) }
   }
 }
