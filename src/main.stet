@@ -7,7 +7,8 @@ import ./timeline { Timeline }
 
 fn main() -> u8 {
   chosen = cli.read<Options>("paddy-ring") catch e { return cli.report(e) }
-  text = report(chosen.paddies, Timeline.of(chosen.scenario()))
+  scenario = chosen.scenario()
+  text = report(scenario.plan, Timeline.of(scenario))
   io.with_stdout(add => add(text)) catch e {
     return io.report(1, "paddy-ring: the report is incomplete: {e}")
   }

@@ -1,22 +1,23 @@
 // Puts a run's timeline into words. People count paddies from 1.
 import unicode
+import ./controller { Plan }
 import ./messages { Paddy }
 import ./simulation { Event }
 import ./status { Reason, Status }
 import ./timeline { Timeline }
 
-pub fn report(paddies: Size, timeline: Timeline) -> Text {
-  [history(timeline), totals_by_paddy(paddies, timeline), summary(timeline)].join("\n")
+pub fn report(plan: Plan, timeline: Timeline) -> Text {
+  [history(plan, timeline), totals_by_paddy(plan.paddies, timeline), summary(timeline)].join("\n")
 }
 
 data Line { time: Int, length: Text, what: Text }
 
-fn history(timeline: Timeline) -> Text {
+fn history(plan: Plan, timeline: Timeline) -> Text {
   var lines =
     timeline.events.map(((time, event)) => Line { time, length: "", what: "* {event_text(event)}" })
   for span in timeline.spans {
     length = length_text(span.end - span.start)
-    lines.push(Line { time: span.start, length, what: status_text(span.status) })
+    lines.push(Line { time: span.start, length, what: status_text(plan, span.status) })
   }
 
   // The sort is stable, so an event comes before the span that it starts.
@@ -31,11 +32,11 @@ data Totals { turns: Int = 0, drew: Int = 0, left_open: Int = 0 }
 fn totals_by_paddy(paddies: Size, timeline: Timeline) -> Text {
   var all_totals = List.filled(paddies, Totals {})
   for span in timeline.spans {
-    :watering(paddy) | :left_open(paddy) = span.status else continue
+    :watering(paddy, _, _) | :left_open(paddy) = span.status else continue
     seconds = span.end - span.start
     edit totals = all_totals[paddy]
     totals.drew += seconds
-    if span.status is :watering(_) { totals.turns += 1 } else { totals.left_open += seconds }
+    if span.status is :watering(_, _, _) { totals.turns += 1 } else { totals.left_open += seconds }
   }
 
   var rows: List<List<Text>> = [["Paddy", "Turns", "Drew for", "Of that, left open"]]
@@ -66,12 +67,18 @@ fn summary(timeline: Timeline) -> Text {
 
 fn name(paddy: Paddy) -> Text { "paddy {paddy + 1}" }
 
-fn status_text(status: Status) -> Text {
+fn status_text(plan: Plan, status: Status) -> Text {
   match status {
-    :watering(paddy) => "{name(paddy)} waters"
+    :watering(paddy, _, allowed) => turn_text(paddy, allowed, plan.ration(paddy).share)
     :left_open(paddy) => "{name(paddy)} keeps drawing: its gate was left open, so the others wait"
     :paused(reason) => "pause: {reason_text(reason)}"
   }
+}
+
+fn turn_text(paddy: Paddy, allowed: Int, share: Int) -> Text {
+  if allowed == share { return "{name(paddy)} waters" }
+  standing = if allowed > share { "behind" } else { "ahead" }
+  "{name(paddy)} waters, allowed {length_text(allowed)} as it's {standing}"
 }
 
 fn reason_text(reason: Reason) -> Text {

@@ -3,6 +3,15 @@ import ./messages { Generation, Token }
 import ./network { Traffic }
 import ./timeline { Span }
 
+const plan = Plan { paddies: 3, turn_seconds: 600 }
+
+test "a turn says what it's allowed, if that isn't the paddy's own share" {
+  uneven = Plan { ..plan, shares: Map.of_pairs([(1, 300)]) }
+  expect status_text(uneven, :watering(1, 4, 300)) == "paddy 2 waters"
+  expect status_text(uneven, :watering(1, 4, 600)) == "paddy 2 waters, allowed 10m as it's behind"
+  expect status_text(uneven, :watering(2, 4, 300)) == "paddy 3 waters, allowed 5m as it's ahead"
+}
+
 test reason_text {
   :handover(1)       => "handing over to paddy 2"
   :token_late(1)     => "the token was lost or delayed on its way to paddy 2"
@@ -46,7 +55,7 @@ test "the printed lines and totals account for every second" (stretches: List<(S
       :waters(paddy) => {
         turns[paddy] += 1
         drew[paddy] += length
-        :watering(paddy)
+        :watering(paddy, 1, 600)
       }
       :is_left_open(paddy) => {
         drew[paddy] += length
@@ -63,7 +72,7 @@ test "the printed lines and totals account for every second" (stretches: List<(S
     now += length
   }
 
-  text = report(3, Timeline { spans, events: [], traffic: Traffic {} })
+  text = report(plan, Timeline { spans, events: [], traffic: Traffic {} })
   rows = text.lines().map(line => line.words().list())
   for index, span in spans {
     [start, length, ..] = rows[1 + index] else panic("a line is missing")
@@ -93,10 +102,11 @@ test "each event is printed in order, before the span that it starts" (
       if at == now { expected.push("0:00:0{now} * {event_text(event)}") }
     }
 
-    spans.push(Span { start: now, end: now + 1, status: :watering(now) })
+    spans.push(Span { start: now, end: now + 1, status: :watering(now, 1, 600) })
     expected.push("0:00:0{now} 1s paddy {now + 1} waters")
   }
 
-  lines = history(Timeline { spans, events, traffic: Traffic {} }).lines()
+  lines =
+    history(Plan { ..plan, paddies: 4 }, Timeline { spans, events, traffic: Traffic {} }).lines()
   expect lines.map(line => line.words().list().join(" ")) == expected
 }

@@ -9,7 +9,7 @@ part truth
 // The token, its announcement and the witnesses' answers each take one trip.
 const handover_seconds = 3 * latency
 
-pub type Status = watering(Paddy) | left_open(Paddy) | paused(Reason)
+pub type Status = watering(paddy: Paddy, lap: Int, allowed: Int) | left_open(Paddy) | paused(Reason)
 
 pub type Reason =
   | handover(to: Paddy)
@@ -28,7 +28,10 @@ pub fn status_of(ring: Ring, token_age: Int) -> Status {
   claim result.is_true_of(ring, token_age)
 
   paddy = ring.drawing() else return :paused(pause_reason(ring, token_age))
-  if ring.sluices[paddy].is_up { :watering(paddy) } else { :left_open(paddy) }
+  sluice = ring.sluices[paddy]
+  if not sluice.is_up { return :left_open(paddy) }
+  :watering(_, allowed) = sluice.controller.role else panic("a gate is open outside a turn")
+  :watering(paddy, ring.newest.lap, allowed)
 }
 
 fn pause_reason(ring: Ring, token_age: Int) -> Reason {

@@ -11,16 +11,17 @@ fn outage(paddy: Int, start: Int, end: Int) -> Outage { Outage { paddy, start, e
 // Returns what goes on between the start of the first turn and the start of the next.
 fn between_turns(scenario: Scenario) -> List<Status> {
   statuses = Timeline.of(scenario).spans[2..].map(span => span.status)
-  next_turn = statuses.find_where(status => status is :watering(_)) else panic("no second turn")
+  next_turn =
+    statuses.find_where(status => status is :watering(_, _, _)) else panic("no second turn")
   copy statuses[..next_turn]
 }
 
 test "a calm run has only turns and handovers" {
   expect Timeline.of(Scenario { ..calm, seconds: 30 }).spans == [
     Span { start: 0, end: 2, status: :paused(:handover(0)) },
-    Span { start: 2, end: 22, status: :watering(0) },
+    Span { start: 2, end: 22, status: :watering(0, 1, 20) },
     Span { start: 22, end: 25, status: :paused(:handover(1)) },
-    Span { start: 25, end: 30, status: :watering(1) },
+    Span { start: 25, end: 30, status: :watering(1, 1, 20) },
   ]
 }
 
@@ -28,7 +29,7 @@ test "a calm run has only turns and handovers" {
 fn turn_lengths(scenario: Scenario) -> List<(Int, Int)> {
   var lengths = List<(Int, Int)>()
   for span in Timeline.of(scenario).spans {
-    if span.status is :watering(paddy) { lengths.push((paddy, span.end - span.start)) }
+    if span.status is :watering(paddy, _, _) { lengths.push((paddy, span.end - span.start)) }
   }
 
   lengths
@@ -123,7 +124,8 @@ test "the spans cover every second, and agree with the gates" (seed: Int, loss: 
     for _ in span.start..span.end {
       _ = simulation.step()
       for paddy, sluice in simulation.ring.sluices {
-        expect (span.status == :watering(paddy)) == (sluice.is_open and sluice.is_up)
+        expect (span.status is :watering(drawing, _, _) and drawing == paddy)
+          == (sluice.is_open and sluice.is_up)
         expect (span.status == :left_open(paddy)) == (sluice.is_open and not sluice.is_up)
       }
     }

@@ -5,7 +5,12 @@ import ./conduct { is_holding, is_majority }
 
 pub spec fn Status.is_true_of(self, ring: Ring, token_age: Int) -> Bool {
   match self {
-    :watering(paddy) => ring.sluices.get(paddy) is some(sluice) and sluice.is_open and sluice.is_up
+    :watering(paddy, lap, allowed) => ring.sluices.get(paddy) is some(sluice)
+      and sluice.is_open
+      and sluice.is_up
+      and lap == sluice.controller.memory.latest.lap
+      and sluice.controller.role is :watering(_, length)
+      and allowed == length
     :left_open(paddy) =>
       ring.sluices.get(paddy) is some(sluice) and sluice.is_open and not sluice.is_up
     :paused(reason) => (every sluice in ring.sluices { not sluice.is_open })
