@@ -148,3 +148,37 @@ test "a token that came while its controller was down isn't blamed on the networ
     expect report.contains("missed the token while its controller was down")
   })
 }
+
+test "shares alone set each turn, and the table shows who's owed" with scenarios {
+  with_tool(() => {
+    result = run_command("--paddies 3 --for 45m --share 2=20m --share 3=5m --crash 3@32m+8m")
+    expect result == CommandResult {
+      stdout: """
+           Time  Length  What happened
+        0:00:00      2s  pause: handing over to paddy 1
+        0:00:02     10m  paddy 1 waters
+        0:10:02      3s  pause: handing over to paddy 2
+        0:10:05     20m  paddy 2 waters
+        0:30:05      3s  pause: handing over to paddy 3
+        0:30:08   1m52s  paddy 3 waters
+        0:32:00          * paddy 3 crashes
+        0:32:00      8m  paddy 3 keeps drawing: its gate was left open, so the others wait
+        0:40:00          * paddy 3 restarts
+        0:40:00      3s  pause: paddy 1 has a majority, but paddy 3 hasn't confirmed that its gate is shut
+        0:40:03          * paddy 1 replaces the token: 3 approved, and paddy 3 confirmed its gate shut
+        0:40:03      3s  pause: handing over to paddy 1
+        0:40:06   4m54s  paddy 1 waters
+
+        Paddy  Turns  Drew for  Of that, left open  Share    Owed  Longest dry
+            1      2    14m54s                  0s    10m    5m6s        30m4s
+            2      1       20m                  0s    20m      0s       14m55s
+            3      1     9m52s                  8m     5m  -4m52s        30m8s
+
+        Paused for: 14s
+        Tokens replaced: 1
+        Messages: 2044 sent, 0 lost, 0 delayed, 0 repeated
+
+        """,
+    }
+  })
+}

@@ -7,7 +7,7 @@ import ./status { Reason, Status }
 import ./timeline { Timeline }
 
 pub fn report(plan: Plan, timeline: Timeline) -> Text {
-  [history(plan, timeline), totals_by_paddy(plan.paddies, timeline), summary(timeline)].join("\n")
+  [history(plan, timeline), totals_by_paddy(plan, timeline), summary(timeline)].join("\n")
 }
 
 data Line { time: Int, length: Text, what: Text }
@@ -27,29 +27,58 @@ fn history(plan: Plan, timeline: Timeline) -> Text {
   unicode.format_table(rows, [:right, :right])
 }
 
-data Totals { turns: Int = 0, drew: Int = 0, left_open: Int = 0 }
+data Totals {
+  turns: Int = 0,
+  drew: Int = 0,
+  left_open: Int = 0,
+  shut_at: Int = 0,      // When it last stopped drawing.
+  longest_dry: Int = 0,  // That's before `shut_at`.
+}
 
-fn totals_by_paddy(paddies: Size, timeline: Timeline) -> Text {
-  var all_totals = List.filled(paddies, Totals {})
+fn totals_by_paddy(plan: Plan, timeline: Timeline) -> Text {
+  var all_totals = List.filled(plan.paddies, Totals {})
   for span in timeline.spans {
     :watering(paddy, _, _) | :left_open(paddy) = span.status else continue
     seconds = span.end - span.start
     edit totals = all_totals[paddy]
     totals.drew += seconds
     if span.status is :watering(_, _, _) { totals.turns += 1 } else { totals.left_open += seconds }
+    totals.longest_dry = max(totals.longest_dry, span.start - totals.shut_at)
+    totals.shut_at = span.end
   }
 
+  shows_shares = not plan.shares.is_empty() or plan.make_up is not none
+  end = timeline.spans.last()?.end else 0
+  last_turn = timeline.spans.last_where(span => span.status is :watering(_, _, _))?.status
+
   var rows: List<List<Text>> = [["Paddy", "Turns", "Drew for", "Of that, left open"]]
+  if shows_shares { rows[0].append(["Share", "Owed", "Longest dry"]) }
   for paddy, totals in all_totals {
-    rows.push([
+    var row: List<Text> = [
       "{paddy + 1}",
       "{totals.turns}",
       length_text(totals.drew),
       length_text(totals.left_open),
-    ])
+    ]
+    if shows_shares {
+      ration = plan.ration(paddy)
+      row.append([
+        length_text(ration.share),
+        length_text(ration.owed(shares_due(paddy, last_turn), totals.drew)),
+        length_text(max(totals.longest_dry, end - totals.shut_at)),
+      ])
+    }
+
+    rows.push(row)
   }
 
-  unicode.format_table(rows, [:right, :right, :right, :right])
+  unicode.format_table(rows, [unicode.Align.right; 7])
+}
+
+// Counts a paddy's shares up to the last turn that opened a gate, if there was one.
+fn shares_due(paddy: Paddy, last_turn: Status?) -> Int {
+  some(:watering(last, lap, _)) = last_turn else return 0
+  if paddy <= last { lap } else { lap - 1 }
 }
 
 fn summary(timeline: Timeline) -> Text {
@@ -116,7 +145,8 @@ fn time_text(seconds: Int) -> Text {
   "{seconds / 3600}:{(seconds / 60 % 60).zero_pad(2)}:{(seconds % 60).zero_pad(2)}"
 }
 
-fn length_text(seconds: Int) -> Text {
+fn length_text(seconds: i128) -> Text {
+  if seconds < 0 { return "-{length_text(-seconds)}" }
   var text = ""
   if seconds >= 3600 { text.add("{seconds / 3600}h") }
   if seconds / 60 % 60 > 0 { text.add("{seconds / 60 % 60}m") }
@@ -135,4 +165,5 @@ test length_text {
   600  => "10m"
   3605 => "1h5s"
   3725 => "1h2m5s"
+  -295 => "-4m55s"
 }

@@ -110,3 +110,25 @@ test "each event is printed in order, before the span that it starts" (
     history(Plan { ..plan, paddies: 4 }, Timeline { spans, events, traffic: Traffic {} }).lines()
   expect lines.map(line => line.words().list().join(" ")) == expected
 }
+
+// Returns the last three columns of each paddy's row.
+fn share_columns(shared: Plan, spans: List<Span>) -> List<Text> {
+  table_text = totals_by_paddy(shared, Timeline { spans, events: [], traffic: Traffic {} })
+  table_text.lines()[1..].map(line => line.words().list()[4..].join(" "))
+}
+
+test "if no gate opened, nothing is due, and every paddy was dry throughout" {
+  spans: List<Span> = [Span { start: 0, end: 90, status: :paused(:too_few_up) }]
+  expect share_columns(Plan { ..plan, make_up: 1 }, spans) == List.filled(3, "10m 0s 1m30s")
+}
+
+test "shares are due up to the last turn that opened a gate, however large the debt" {
+  vast = Plan { ..plan, shares: Map.of_pairs([(0, 1), (2, 3_600_000_000_000)]) }
+  spans: List<Span> = [
+    Span { start: 0, end: 5, status: :watering(1, 6_000_001, 600) },
+    Span { start: 5, end: 600, status: :left_open(1) },
+    Span { start: 600, end: 603, status: :paused(:handover(2)) },
+  ]
+  expect share_columns(vast, spans)
+    == ["1s 1666h40m1s 10m3s", "10m 1000000h 3s", "1000000000h 6000000000000000h 10m3s"]
+}
