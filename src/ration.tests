@@ -1,0 +1,172 @@
+// These tests follow the water through whole runs, and keep their own books from the gates.
+import time
+import ./controller { Plan }
+import ./report { report }
+import ./scenario { Faults, Outage, Percent, Scenario }
+import ./simulation { Simulation }
+import ./timeline { Timeline }
+
+data Account { share: Int, drawn: Int = 0, dry: Int = 0, longest_dry: Int = 0 }
+
+// `was_behind` is what the paddy was owed for the laps before this one.
+data Turn { paddy: Int, lap: Int, was_behind: Int, allowed: Int, length: Int = 0 }
+
+// It reads no meter and shares no code with ration.stet. It takes each lap from the token.
+type Bookkeeper {
+  simulation: Simulation,
+  make_up: Int?,
+  accounts: List<Account>,
+  turns: List<Turn> = [],
+}
+
+fn Bookkeeper.watch_second(edit self) {
+  before = copy @simulation.ring.sluices
+  _ = @simulation.step()
+  for paddy, sluice in copy @simulation.ring.sluices {
+    if sluice.is_open and not before[paddy].is_open { @begin_turn(paddy) }
+    edit account = @accounts[paddy]
+    account.dry = if sluice.is_open { 0 } else { account.dry + 1 }
+    account.longest_dry = max(account.longest_dry, account.dry)
+    if not sluice.is_open and not before[paddy].is_open { continue }
+
+    // A controller that stays up shuts its gate just when the turn is over.
+    edit turn = @turns[@turns.size - 1]
+    if sluice.is_up and before[paddy].is_up {
+      expect sluice.is_open == (turn.length < turn.allowed)
+    }
+
+    if sluice.is_open {
+      account.drawn += 1
+      turn.length += 1
+    }
+  }
+}
+
+fn Bookkeeper.begin_turn(edit self, paddy: Int) {
+  lap = @simulation.ring.newest.lap
+  expect not @turns.any(turn => turn.paddy == paddy and turn.lap == lap)
+
+  Account { share, drawn, .. } = @accounts[paddy]
+  var allowed = share
+  if @make_up is some(extra) {
+    allowed = max(min(lap * share - drawn, share + extra), share - share / 2)
+  }
+
+  @turns.push(Turn { paddy, lap, was_behind: (lap - 1) * share - drawn, allowed })
+}
+
+fn Bookkeeper.watch_turns(edit self, count: Int) {
+  goal = @turns.size + count
+  for _ in 0..500 * count {
+    if @turns.size == goal { return }
+    @watch_second()
+  }
+
+  panic("the turns have stopped")
+}
+
+type FewPaddies = Int where 1 <= it <= 5
+type Short = Int where 1 <= it <= 20
+type Second = Int where 0 <= it <= 200
+
+// A run whose faults are all over by `calm_from`.
+data Trial {
+  paddies: FewPaddies,
+  shares: [Short; 5],
+  seed: Int,
+  chances: (Percent, Percent, Percent),
+  uptime: Short,
+  outages: [(FewPaddies, Second, Second); 2],  // One is a crash and one is a cut.
+}
+
+const calm_from = 500
+
+fn Trial.scenario(self, make_up: Short?) -> Scenario {
+  (loss, repeat, late) = @chances
+  [crash, cut] = @outages.map(((paddy, start, length)) => {
+    Outage { paddy: paddy % @paddies, start, end: start + length }
+  }) else panic("there are two")
+
+  var plan = Plan { paddies: @paddies, turn_seconds: @shares[0] }
+  for paddy in 1..@paddies { plan.shares[paddy] = @shares[paddy] }
+  if make_up is some(extra) { plan.make_up = extra }
+  faults = Faults {
+    loss,
+    repeat,
+    late,
+    max_delay: 40,
+    crash_every: 50 * @uptime,
+    max_downtime: 40,
+    until: 400,
+  }
+
+  Scenario { plan, seconds: calm_from, seed: @seed, faults, crashes: [crash], cuts: [cut] }
+}
+
+// Returns the books as they stand at the end of the run.
+fn Trial.watch(self, make_up: Short?) -> Bookkeeper {
+  var keeper = Bookkeeper {
+    simulation: Simulation.new(@scenario(make_up)),
+    make_up: if make_up is some(extra) { extra } else { none },
+    accounts: @shares[..@paddies].map(share => Account { share }),
+  }
+
+  for _ in 0..calm_from { keeper.watch_second() }
+  keeper
+}
+
+test "once faults clear, every paddy is paid all that it's owed" (trial: Trial, make_up: Short) {
+  var keeper = trial.watch(make_up)
+
+  // One turn and one vote may still be out of order. Then each lap pays what it may of each debt.
+  keeper.watch_turns(2 + trial.paddies)
+  loop {
+    earlier = copy keeper.turns.last_items(trial.paddies)
+    keeper.watch_turns(trial.paddies)
+    for index, turn in keeper.turns.last_items(trial.paddies) {
+      expect turn.paddy == earlier[index].paddy and turn.lap == earlier[index].lap + 1
+      expect max(turn.was_behind, 0) == max(earlier[index].was_behind - make_up, 0)
+    }
+
+    if earlier.all(turn => turn.was_behind <= 0) { break }
+  }
+}
+
+fn seconds_in(text: Str) -> Int {
+  length = time.parse_duration(text) else panic("not a length")
+  length.seconds()
+}
+
+test "the report agrees with the books, whatever the faults" (trial: Trial, make_up: Short?) {
+  keeper = trial.watch(make_up)
+  var scenario = trial.scenario(make_up)
+  scenario.plan.shares[0] = trial.shares[0]  // Even a lone paddy gets the extra columns.
+  rows = report(scenario.plan, Timeline.of(scenario)).lines().map(line => line.words().list())
+
+  turn_rows = rows.filter(row => row.get(4) is some("waters" | "waters,"))
+  expect turn_rows.size == keeper.turns.size
+  for index, turn in keeper.turns {
+    row = turn_rows[index]
+    expect row[3] == "{turn.paddy + 1}"
+    if turn.allowed == keeper.accounts[turn.paddy].share {
+      expect row.size == 5
+    } else {
+      expect seconds_in(row[6]) == turn.allowed
+      expect row[9] == if turn.was_behind > 0 { "behind" } else { "ahead" }
+    }
+  }
+
+  // A share falls due each time that the turn reaches a paddy or goes past it.
+  places = if keeper.turns.last() is some(last) {
+    (last.lap - 1) * trial.paddies + last.paddy + 1
+  } else {
+    0
+  }
+
+  for paddy, account in keeper.accounts {
+    var owed = -account.drawn
+    for _ in paddy..places by trial.paddies { owed += account.share }
+    row = rows[rows.size - 4 - trial.paddies + paddy]
+    expect row[4..].map(cell => seconds_in(cell)) == [account.share, owed, account.longest_dry]
+  }
+}
