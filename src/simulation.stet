@@ -127,12 +127,12 @@ fn Simulation.tick(edit self, paddy: Paddy) -> Event? {
       and before.is_confirmed_by(confirmed, token.generation)
   }
 
-  role = @ring.sluices[paddy].controller.role
+  vote = if @ring.sluices[paddy].controller.role is :proposing(poll) { some(poll) } else { none }
   message = try @ring.tick(paddy)
   @network.send(@scenario, @now, paddy, message)
 
   // A slow proposer may make a token that a later one has already replaced. That isn't news.
-  if role is :proposing(poll) and message == :pass(@ring.newest) {
+  if vote is some(poll) and message == :pass(@ring.newest) {
     return :replaced(@ring.newest, poll.approvals.count(), poll.latest.holder)
   }
 
