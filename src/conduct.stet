@@ -126,9 +126,17 @@ pub spec fn Step.may_pass(self, token: Token) -> Bool {
   match @before.role {
     :waiting | :asking(_) => false
     :passing(earlier) => token == earlier
-    :watering(_, _) => token.generation == memory.latest.generation and token > memory.latest
+    :watering(_, _) => token.generation == memory.latest.generation
+      and token > memory.latest
+      and has_right_lap(token, memory.latest)
     :proposing(poll) => token.generation == memory.promised
       and is_majority(poll.approvals.answered)
       and poll.approvals.answered.get(poll.latest.holder) == true
+      and has_right_lap(token, poll.latest)
   }
+}
+
+// A token begins the next lap just when its paddy is numbered no higher than the one it follows.
+pub spec fn has_right_lap(token: Token, previous: Token) -> Bool {
+  token.lap - previous.lap == if token.holder > previous.holder { 0 } else { 1 }
 }

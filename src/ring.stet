@@ -3,6 +3,7 @@
 // claims here hold whatever the network does, and however fast each controller's clock runs.
 import ./conduct { Step, is_majority }
 import ./controller { Controller, Plan }
+import ./laps { has_reached, is_further }
 import ./messages { Message, Paddy, Token, first_token }
 import ./safety { World }
 
@@ -51,6 +52,11 @@ pub type Ring {
     every b in 0..a { @turns[b] < @turns[a] }
   }
 
+  // Each turn is further around the ring than those before it, so no paddy has two in one lap.
+  claim every a in 0..@turns.size {
+    every b in 0..a { is_further(@turns[a], @turns[b]) }
+  }
+
   // Each controller goes by its own paddy's ration, even after a crash.
   claim @sluices.size == @plan.paddies
   claim every paddy, sluice in @sluices { sluice.controller.ration == @plan.ration(paddy) }
@@ -63,6 +69,7 @@ pub type Ring {
     sluice.is_open == (sluice.controller.role is :watering(_, _))
   }
   claim world_of(@sluices, @newest, @sent).is_safe()
+  claim every turn in @turns { has_reached(world_of(@sluices, @newest, @sent), turn) }
 
   // A holder that hears the newest token takes it, unless it has agreed to replace it.
   claim if @delivery == :heard {
@@ -170,6 +177,11 @@ pub fn Ring.tick(edit self, paddy: Paddy) -> Message? {
 
   proof safety.step_keeps_safety(world, next, step)
   proof safety.safety_means(next)
+  prove every turn in old @turns { has_reached(next, turn) } by {
+    laps.stays_reached(world, next, step, turn)
+  }
+
+  proof if next.controllers[paddy].role is :watering(_, _) { laps.watering_is_reached(next, paddy) }
   proof safety.takeover_is_approved(world, next, step)
   message
 }
@@ -218,6 +230,10 @@ pub fn Ring.deliver(edit self, paddy: Paddy, message: Message) -> Message? {
 
   proof safety.step_keeps_safety(world, next, step)
   proof safety.safety_means(next)
+  prove every turn in old @turns { has_reached(next, turn) } by {
+    laps.stays_reached(world, next, step, turn)
+  }
+
   answer
 }
 
@@ -260,7 +276,11 @@ pub fn Ring.restart(edit self, paddy: Paddy) {
     sent: none,
   }
 
-  proof safety.step_keeps_safety(world, world_of(@sluices, @newest, @sent), step)
+  spec next = world_of(@sluices, @newest, @sent)
+  proof safety.step_keeps_safety(world, next, step)
+  prove every turn in old @turns { has_reached(next, turn) } by {
+    laps.stays_reached(world, next, step, turn)
+  }
 }
 
 // Lets one real second's water flow, whatever the controllers' clocks say.

@@ -1,6 +1,6 @@
 part of safety
 
-proof fn more_flags(fewer: [Bool], more: [Bool]) {
+pub proof fn more_flags(fewer: [Bool], more: [Bool]) {
   require fewer.size == more.size,
     every i in 0..fewer.size {
       if fewer[i] { more[i] }
