@@ -84,6 +84,11 @@ pub spec fn has_begun_turn(sluices: [Sluice], token: Token) -> Bool {
     and holder.controller.role is not :asking(_)
 }
 
+// The length of the turn that it's taking, if any.
+pub spec fn Sluice.allowed(self) -> Int? {
+  if @controller.role is :watering(_, allowed) { allowed } else { none }
+}
+
 pub spec fn world_of(sluices: [Sluice], newest: Token, sent: [Message]) -> World {
   World { controllers: sluices.map(sluice => sluice.controller), newest, sent }
 }
@@ -105,6 +110,8 @@ pub spec fn only_acted(before: [Sluice], after: [Sluice], paddy: Int) -> Bool {
 }
 
 pub fn Ring.new(plan: Plan) -> Ring {
+  claim identical(result.plan, plan) and every sluice in result.sluices { sluice.meter == 0 }
+
   sluices =
     List.filled_by(plan.paddies, paddy => Sluice { controller: Controller.new(plan, paddy) })
   Ring { plan, sluices }
@@ -124,6 +131,19 @@ pub fn Ring.tick(edit self, paddy: Paddy) -> Message? {
     } else {
       old @turns
     }
+
+  // A turn's length is fixed when the gate opens, by the paddy's own ration, the lap and its meter.
+  claim if @sluices[paddy].allowed() is some(allowed) {
+    allowed
+      == ((old @sluices[paddy]).allowed()
+        else @plan.ration(paddy).allowance(@newest.lap, @sluices[paddy].meter))
+  }
+
+  // Water is never made up twice. A long turn can't take a paddy past what it's due in this lap.
+  claim if not old @sluices[paddy].is_open and @sluices[paddy].allowed() is some(allowed) {
+    share = @plan.ration(paddy).share
+    allowed <= share or @sluices[paddy].meter + allowed <= @newest.lap * share
+  }
 
   // A token that a proposer makes is either a replacement, or is already out of date.
   claim (@newest.generation != old @newest.generation)
@@ -192,8 +212,9 @@ pub fn Ring.deliver(edit self, paddy: Paddy, message: Message) -> Message? {
   claim @sent == with_message(old @sent, result) and @newest == old @newest
   claim only_acted(old @sluices, @sluices, paddy) and (@sluices[paddy].is_up or result is none)
 
-  // A message moves no gate.
+  // A message moves no gate, and changes no turn's length.
   claim @sluices[paddy].is_open == old @sluices[paddy].is_open and @turns == old @turns
+  claim @sluices[paddy].allowed() == (old @sluices[paddy]).allowed()
 
   // A paddy approves only in its own name, only the proposal that it heard, and with its gate shut.
   claim if result is some(:approve(generation, by, _)) {

@@ -52,6 +52,11 @@ pub spec fn reports_generation(events: [Event], generation: Generation) -> Bool 
   }
 }
 
+pub spec fn has_same_meters(ring: Ring, earlier: Ring) -> Bool {
+  ring.sluices.size == earlier.sluices.size
+    and every paddy, sluice in earlier.sluices { ring.sluices[paddy].meter == sluice.meter }
+}
+
 // Simulates one second, and returns what happened in it.
 pub fn Simulation.step(edit self) -> List<Event> {
   claim confirmations_are_real(result, @ring)
@@ -60,14 +65,23 @@ pub fn Simulation.step(edit self) -> List<Event> {
   claim @ring.newest.generation == old @ring.newest.generation
     or reports_generation(result, @ring.newest.generation)
 
+  // A meter counts this second just if its gate is open for it, whoever crashed or restarted.
+  claim every paddy, sluice in old @ring.sluices {
+    @ring.sluices[paddy].meter == sluice.meter + if @ring.sluices[paddy].is_open { 1 } else { 0 }
+  }
+
   var events = List<Event>()
   if @scenario.faults.until == @now { events.push(:faults_ended) }
   for paddy in 0..@scenario.plan.paddies {
+    invariant has_same_meters(@ring, old @ring)
+
     if @crash_or_restart(paddy) is some(event) { events.push(event) }
     if @link_change(paddy) is some(event) { events.push(event) }
   }
 
   for packet in @network.take_arrivals(@now) {
+    invariant has_same_meters(@ring, old @ring)
+
     if @ring.deliver(packet.to, packet.message) is some(answer) {
       @network.send(@scenario, @now, packet.to, answer)
     }
@@ -75,6 +89,7 @@ pub fn Simulation.step(edit self) -> List<Event> {
 
   for paddy in 0..@scenario.plan.paddies {
     invariant confirmations_are_real(events, @ring)
+    invariant has_same_meters(@ring, old @ring)
 
     if @tick(paddy) is some(event) { events.push(event) }
   }
