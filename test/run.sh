@@ -23,6 +23,17 @@ grep -q 'replaces the token' long_faulty
 watered=$(sed -n '/random faults end/,$p' long_faulty | grep -o 'paddy [0-9]* waters' | sort -u | wc -l)
 [ "$watered" -eq 100 ]
 
+# After a day of heavy faults, a long canal with uneven shares settles every account, but for the
+# paddy whose turn the run's end cuts short.
+shares=$(for paddy in $(seq 100); do echo "--share $paddy=$((paddy + 1))s"; done)
+"$PROGRAM" --paddies 100 $shares --make-up 30s --for 4d --faults-until 1d \
+  --loss 50 --late 30 --repeat 20 --crash-every 1h --max-downtime 2m --cut 7@0s+1d > made_up
+grep -q "as it's behind" made_up
+grep -q "as it's ahead" made_up
+last=$(grep -o 'paddy [0-9]* waters' made_up | tail -n 1 | cut -d ' ' -f 2)
+settled=$(sed -n '/^Paddy/,/^$/p' made_up | awk -v last="$last" '$1 != last && $6 == "0s"' | wc -l)
+[ "$settled" -eq 99 ]
+
 code=0
 "$PROGRAM" --paddies 0 2> error || code=$?
 [ "$code" = 2 ]
