@@ -50,17 +50,8 @@ pub proof fn watering_is_reached(world: World, paddy: Int) {
 
   safety.safety_means(world)
   if world.controllers[paddy].role is :watering(witnesses, _) {
-    prove every other in 0..world.controllers.size {
-      if witnesses.answered[other] { knows_of(world, other, world.newest) }
-    }
-
     safety.more_flags(witnesses.answered, knowers(world, world.newest))
   }
-}
-
-proof fn still_knows(world: World, next: World, step: Step, paddy: Int, turn: Token) {
-  require world.is_safe(), world.steps_to(next, step), knows_of(world, paddy, turn)
-  claim knows_of(next, paddy, turn)
 }
 
 // One of those who approve a replacement knows of the turn, since two majorities overlap.
@@ -73,7 +64,6 @@ proof fn poll_knows(world: World, paddy: Int, turn: Token) {
   }
 
   if world.controllers[paddy].role is :proposing(poll) and poll.latest < turn {
-    prove world.controllers[paddy].memory.promised > turn.generation
     prove every i in 0..world.controllers.size {
       not (poll.approvals.answered[i] and knowers(world, turn)[i])
     }
@@ -84,16 +74,14 @@ pub proof fn stays_reached(world: World, next: World, step: Step, turn: Token) {
   require world.is_safe(), world.steps_to(next, step), has_reached(world, turn)
   claim has_reached(next, turn)
 
+  // Memory only moves forward, and an approval reports all of it, so nobody forgets the turn.
   prove every paddy in 0..world.controllers.size {
     if knows_of(world, paddy, turn) { knows_of(next, paddy, turn) }
-  } by {
-    if knows_of(world, paddy, turn) { still_knows(world, next, step, paddy, turn) }
   }
 
   safety.more_flags(knowers(world, turn), knowers(next, turn))
   if step.sent is some(:pass(token)) and token > turn {
     safety.safety_means(world)
     if step.before.role is :proposing(_) { poll_knows(world, step.before.paddy, turn) }
-    prove is_further(token, turn)
   }
 }

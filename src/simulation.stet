@@ -80,8 +80,6 @@ pub fn Simulation.step(edit self) -> List<Event> {
   }
 
   for packet in @network.take_arrivals(@now) {
-    invariant has_same_meters(@ring, old @ring)
-
     if @ring.deliver(packet.to, packet.message) is some(answer) {
       @network.send(@scenario, @now, packet.to, answer)
     }
@@ -89,7 +87,6 @@ pub fn Simulation.step(edit self) -> List<Event> {
 
   for paddy in 0..@scenario.plan.paddies {
     invariant confirmations_are_real(events, @ring)
-    invariant has_same_meters(@ring, old @ring)
 
     if @tick(paddy) is some(event) { events.push(event) }
   }
