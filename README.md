@@ -38,6 +38,21 @@ hours:
 
     tmp/main --for 6h --loss 30 --late 20 --repeat 10 --crash-every 1h --faults-until 5h --seed 7
 
+`--share PADDY=TIME` gives a paddy its own length of turn. `--make-up TIME` makes up lost water in
+turns that are up to TIME longer, and shortens the turns of a paddy that took too much. Either one adds
+three columns to the table. Here paddy 2 gets two seconds of its first turn:
+
+    $ tmp/main --paddies 3 --for 52m --share 3=5m --make-up 6m --crash 2@10m6s+1s
+    ...
+    0:25:47     16m  paddy 2 waters, allowed 16m as it's behind
+    ...
+    Paddy  Turns  Drew for  Of that, left open  Share   Owed  Longest dry
+        1      3     25m7s                  0s    10m  4m53s        21m9s
+        2      2     16m2s                  1s    10m  3m58s       15m40s
+        3      2       10m                  0s     5m     0s        26m9s
+
+NOTES.md has the exact rules for laps, for a turn's length and for those columns.
+
 There are no faults unless you ask for them, and the same options give the same run. `--help` lists
 them all. A bad option exits with 2.
 
@@ -55,8 +70,11 @@ them all. A bad option exits with 2.
    later turn can no longer get a majority. It waits for that answer however long it takes.
 6. **Restart shut.** Across a crash, a controller remembers only the latest turn and the latest
    proposal that it agreed to. It restarts with no token, and shuts its gate.
+7. **Go by the lap and the meter.** The token carries its lap. As the gate opens, the holder works out
+   its turn's length from that lap and its own gate's meter, so there's no debt to remember or send.
 
-Unanswered messages are sent again every 5 seconds. These rules are in src/controller.stet.
+Unanswered messages are sent again every 5 seconds. These rules are in src/controller.stet, and a
+turn's length is in src/ration.stet.
 
 ## What's proved
 
@@ -73,6 +91,14 @@ crashes, and however fast each clock runs. They're stated in src/ring.stet.
   or the old token can never get the witnesses to open a gate.
 - A crash leaves the gate as it was. Until it restarts, that controller sends nothing and its gate
   doesn't move. It restarts with its memory, no token and a shut gate.
+- A paddy has at most one turn in a lap. A token begins the next lap just when its paddy is numbered
+  no higher than the one that it follows (src/conduct.stet).
+- What a turn is allowed is fixed when the gate opens. Without `--make-up` it's the paddy's share. With
+  it, it's what the paddy is due less its meter's reading, within the two bounds (src/ration.stet).
+- A turn is allowed more than its share only if that and the meter's reading come to no more than the
+  paddy is due in that lap.
+- A meter starts at zero, and counts just the seconds in which its gate is open, whether its
+  controller is up or down (src/simulation.stet).
 
 They assume that only messages which were sent can arrive, which is proved of the simulated network.
 They also assume that a gate obeys at once, that saved memory survives a crash, and that a crash
@@ -89,7 +115,7 @@ These are proved of the facts that the report is made from. They stop short of t
   draw only if its gate is open, and a pause means that all are shut. A pause is blamed on too few
   controllers exactly when no majority is up. Otherwise it names the newest token's real holder, or
   the best supported proposer that's up and hasn't been overtaken by a token, or says that the token
-  was given up and no such proposer is left.
+  was given up and no such proposer is left. A turn's lap and allowed length are its controller's own.
 - A token is called lost or delayed only if no copy has reached its holder. It's called missed only
   if one has, and each that did found the controller down.
 - The timeline covers every second of the run once, with no gap and no overlap (src/timeline.stet).
@@ -100,6 +126,12 @@ These are proved of the facts that the report is made from. They stop short of t
   after random faults, after drawn crashes and cuts, and after outages that last a day. That each gets
   a turn is also tried after hostile schedules with wild clocks, and on rings of 9 and 100. The proofs
   don't say that anyone ever waters.
+- With `--make-up`, once faults clear, every paddy is paid all that it's owed. This is tried on rings of
+  up to five after drawn faults, where each lap has to pay all that it may, and on a ring of 100.
+- That a controller which stays up shuts its gate just when the allowed time is over, that each paddy
+  gets the share that was set for it, and that the run starts in lap 1.
+- The words for a turn that's behind or ahead, and the columns `Share`, `Owed` and `Longest dry`. On
+  drawn faulty runs, they're compared with books that are kept by watching the gates.
 - The timeouts and the choice of the next paddy are as above.
 - The parts of a reason that depend on the past: that it was a crash that lost a token or ended a
   vote, that the network did lose or delay a token that hasn't arrived, and how long a handover has
