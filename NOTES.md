@@ -16,13 +16,16 @@ None.
    paddy has at most one turn in a lap, and is allowed more than its share only as far as it's really
    behind.
 9. With `--make-up`, once faults clear, every paddy is paid all that it's owed.
+10. Every second that a gate is closing is counted once, as drawn by its paddy.
+11. A turn that no crash interrupts draws exactly what it's allowed, closing included.
 
 ## Other rules
 - Time passes in whole seconds. A message takes one, so an ordinary handover pauses for three.
 - Paddy 1 starts with the token.
 - A majority is more than half of all the paddies, up or down. With two paddies, it takes both.
 - Only the gate that could be open has to confirm a replacement, even if its turn was only announced.
-- A paddy whose controller crashes with the gate open draws until it restarts, and the others wait.
+- A paddy whose controller crashes with the gate open draws until it has restarted and closed that
+  gate, and the others wait.
 - Gates don't jam, messages aren't garbled, and a crash doesn't split a step.
 - The number of paddies has no limit but memory. A run that doesn't fit stops with exit code 102,
   unless the system kills it first.
@@ -63,3 +66,15 @@ None.
 - `Longest dry` is the longest unbroken time that a gate was shut, counting the run's start and end.
 - The TIME of `--share` and `--make-up` is whole seconds, and at least 1s. Anything else, a paddy that
   isn't on the canal, or two shares for one paddy, even equal ones, exits with 2 and names the option.
+- With `--shut-time TIME`, every gate takes TIME to close, and is open until it's seated. Opening is
+  instant. TIME is whole seconds, at least 1s, and less than half of every paddy's share. Anything else
+  exits with 2 and names the option. If every paddy has its own `--share`, `--turn` doesn't limit it.
+- Closing is the last TIME of what a turn is allowed. The holder goes on announcing and confirms
+  nothing, and passes the token in the second that the turn ends.
+- A crash stops the motor and leaves the gate open. That includes a crash in the very second that the
+  gate would be shut, since a crash comes first in its second.
+- A controller that restarts with its gate open takes the whole of TIME to close it, even if it was
+  partway. It sends and answers nothing until then, and its 30 seconds of silence count from then. A
+  gate that's already shut needs no closing.
+- Each closing has its own line in the report. Its seconds count on the meter, in `Drew for` and in
+  `Owed`. They aren't a new turn, and don't count as left open, dry or paused.
