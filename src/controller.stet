@@ -31,6 +31,7 @@ pub data Plan {
   turn_seconds: Positive,  // The share of a paddy that isn't in `shares`.
   shares: Map<Paddy, Positive> = Map(),
   make_up: Positive? = none,
+  shut_seconds: Size = 0,  // How long every gate takes to close.
 }
 
 pub fn Plan.ration(self, paddy: Paddy) -> Ration {
@@ -53,7 +54,7 @@ pub fn Poll.permits_replacement(self) -> Bool {
 pub type Role =
   | waiting
   | asking(witnesses: Roll)  // It holds the token, and its gate is still shut.
-  // This is the only role in which the gate is open.
+  // This is the only role in which the gate is open. The turn includes closing it.
   | watering(witnesses: Roll, allowed: Positive)
   | passing(Token)
   | proposing(Poll)
@@ -62,6 +63,7 @@ pub type Controller {
   pub readonly paddies: Positive,
   pub readonly paddy: Paddy,
   pub readonly ration: Ration,
+  pub readonly shut_seconds: Size,
   pub readonly memory: Memory,
   pub readonly role: Role,
   seconds_in_role: Int = 0,
@@ -83,10 +85,23 @@ pub fn Controller.new(plan: Plan, paddy: Paddy) -> Controller {
 
 // A controller that restarts holds no token, so it shuts its gate.
 pub fn Controller.restarted(plan: Plan, paddy: Paddy, memory: Memory) -> Controller {
-  Controller { paddies: plan.paddies, paddy, ration: plan.ration(paddy), memory, role: :waiting }
+  Controller {
+    paddies: plan.paddies,
+    paddy,
+    ration: plan.ration(paddy),
+    shut_seconds: plan.shut_seconds,
+    memory,
+    role: :waiting,
+  }
 }
 
-pub fn Controller.wants_gate_open(self) -> Bool { @role is :watering(_, _) }
+pub fn Controller.has_gate_open(self) -> Bool { @role is :watering(_, _) }
+
+// Whether it's running the motor. It starts early enough for the gate to be seated as the turn
+// ends.
+pub fn Controller.is_closing(self) -> Bool {
+  @role is :watering(_, allowed) and @seconds_in_role >= allowed - @shut_seconds
+}
 
 fn Controller.become(edit self, take role: Role) {
   @role = role
@@ -99,15 +114,15 @@ pub fn Controller.receive(edit self, message: Message) -> Message? {
   }
 
   claim result is not some(:pass(_))
-  claim @wants_gate_open() == (old self).wants_gate_open()
+  claim @has_gate_open() == (old self).has_gate_open()
 
   // It takes its own token, unless it has already given that generation up or is busy watering.
-  claim if message is :pass(token) and token.holder == @paddy and not @wants_gate_open() {
+  claim if message is :pass(token) and token.holder == @paddy and not @has_gate_open() {
     @memory.latest >= token or @memory.promised > token.generation
   }
 
   // A false alarm doesn't cut a turn short. The proposer repeats itself, and is answered afterward.
-  if @wants_gate_open() and message is not :witness(_, _) { return none }
+  if @has_gate_open() and message is not :witness(_, _) { return none }
 
   match message {
     :pass(token) => return @take_token(token)
@@ -162,8 +177,9 @@ fn Controller.count_approval(edit self, generation: Generation, by: Paddy, lates
   }
 }
 
-// Lets one second pass. `meter` is what its own gate's meter reads.
-pub fn Controller.tick(edit self, meter: Int) -> Message? {
+// Lets one second pass. `meter` is what its own gate's meter reads, and `is_wound_down` is whether
+// the motor has nothing left to do. It waits for that, so a fast clock can't end a closing early.
+pub fn Controller.tick(edit self, meter: Int, is_wound_down: Bool) -> Message? {
   claim if is_well_formed(old self) {
     Step { before: old self, heard: none, after: self, sent: result }.is_allowed()
   }
@@ -174,7 +190,7 @@ pub fn Controller.tick(edit self, meter: Int) -> Message? {
       @become(:watering(witnesses, @ration.allowance(@memory.latest.lap, meter)))
       none
     }
-    :watering(witnesses, allowed) if @seconds_in_role >= allowed => {
+    :watering(witnesses, _) if @is_closing() and is_wound_down => {
       @hand_over(@memory.latest.generation, @memory.latest, witnesses)
     }
     :proposing(poll) if poll.permits_replacement() and not @awaits_next_in_line(poll) => {

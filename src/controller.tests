@@ -6,18 +6,18 @@ const proposal = Generation { round: 1, issuer: 2 }
 fn Controller.run_for(edit self, seconds: Int) -> List<Message> {
   var sent = List<Message>()
   for _ in 0..seconds {
-    if @tick(0) is some(message) { sent.push(message) }
+    if @tick(0, true) is some(message) { sent.push(message) }
   }
 
   sent
 }
 
 // Returns the first paddy's controller, just as it opens its gate.
-fn watering_with(witnesses: [Paddy]) -> Controller {
-  var holder = Controller.new(plan, 0)
+fn watering_with(witnesses: [Paddy], shut_seconds: Size = 0) -> Controller {
+  var holder = Controller.new(Plan { ..plan, shut_seconds }, 0)
   for paddy in witnesses { _ = holder.receive(:witness(first_token, paddy)) }
-  _ = holder.tick(0)
-  expect holder.wants_gate_open()
+  _ = holder.tick(0, true)
+  expect holder.has_gate_open()
   holder
 }
 
@@ -28,19 +28,31 @@ test "the holder opens its gate only once a majority has witnessed its turn" {
   _ = holder.receive(:witness(second_token, 2))
   _ = holder.receive(:witness(first_token, 3))
   expect holder.run_for(1000).all(message => message == :announce(second_token))
-  expect not holder.wants_gate_open()
+  expect not holder.has_gate_open()
 
   _ = holder.receive(:witness(second_token, 3))
-  _ = holder.tick(0)
-  expect holder.wants_gate_open()
+  _ = holder.tick(0, true)
+  expect holder.has_gate_open()
 }
 
 test "a turn ends on time, and the token skips a paddy that was silent throughout" {
   var holder = watering_with([2, 4])
   _ = holder.run_for(9)
-  expect holder.wants_gate_open()
-  expect holder.tick(0) == :pass(Token { ..second_token, holder: 2 })
-  expect not holder.wants_gate_open()
+  expect holder.has_gate_open()
+  expect holder.tick(0, true) == :pass(Token { ..second_token, holder: 2 })
+  expect not holder.has_gate_open()
+}
+
+test "a holder starts closing early, and passes and confirms nothing until the gate is seated" {
+  var holder = watering_with([1, 2], shut_seconds: 3)
+  for second in 1..=100 {
+    expect holder.tick(second, false) is none | some(:announce(_))
+    expect holder.receive(:propose(proposal)) is none
+    expect holder.has_gate_open() and holder.is_closing() == (second >= 7)
+  }
+
+  expect holder.tick(101, true) == :pass(second_token)
+  expect not holder.has_gate_open() and not holder.is_closing()
 }
 
 test "a turn's length is fixed when the gate opens, from the token's lap and the meter" {
@@ -50,8 +62,8 @@ test "a turn's length is fixed when the gate opens, from the token's lap and the
   _ = holder.receive(:pass(token))
   for paddy in [2, 3] { _ = holder.receive(:witness(token, paddy)) }
   for second in 0..=length {
-    _ = holder.tick(meter + second)
-    expect holder.wants_gate_open() == (second < length)
+    _ = holder.tick(meter + second, true)
+    expect holder.has_gate_open() == (second < length)
   }
 }
 
@@ -75,7 +87,7 @@ test "a repeated token, another paddy's token and an old announcement are ignore
 fn proposing() -> Controller {
   var proposer = Controller.new(plan, 2)
   expect proposer.run_for(35).is_empty()
-  expect proposer.tick(0) == :propose(proposal)
+  expect proposer.tick(0, true) == :propose(proposal)
   proposer
 }
 
@@ -90,7 +102,7 @@ test "a majority can't replace the token while the latest holder is silent" {
   expect proposer.only_proposes()
 
   _ = proposer.receive(:approve(proposal, 1, second_token))
-  expect proposer.tick(0) == :pass(Token { generation: proposal, turn: 2, holder: 2, lap: 1 })
+  expect proposer.tick(0, true) == :pass(Token { generation: proposal, turn: 2, holder: 2, lap: 1 })
 }
 
 test "the latest holder's word can't replace the token without a majority" {
@@ -104,7 +116,7 @@ test "a replacement waits a little for the paddy that's next in line, and then s
   var proposer = proposing()
   for paddy in [0, 3] { _ = proposer.receive(:approve(proposal, paddy, first_token)) }
   expect proposer.run_for(14).all(message => message == :propose(proposal))
-  expect proposer.tick(0) == :pass(Token { generation: proposal, turn: 1, holder: 2, lap: 1 })
+  expect proposer.tick(0, true) == :pass(Token { generation: proposal, turn: 1, holder: 2, lap: 1 })
 }
 
 test "a replacement begins the next lap if it's numbered no higher than the latest known turn" {
@@ -118,7 +130,7 @@ test "a replacement begins the next lap if it's numbered no higher than the late
 test "a holder confirms nothing until its turn is over" {
   var holder = watering_with([1, 2])
   expect holder.receive(:propose(proposal)) is none
-  expect holder.wants_gate_open()
+  expect holder.has_gate_open()
   _ = holder.run_for(10)
   expect holder.receive(:propose(proposal)) == :approve(proposal, 0, first_token)
 }

@@ -38,11 +38,12 @@ data Totals {
 fn totals_by_paddy(plan: Plan, timeline: Timeline) -> Text {
   var all_totals = List.filled(plan.paddies, Totals {})
   for span in timeline.spans {
-    :watering(paddy, _, _) | :left_open(paddy) = span.status else continue
+    :watering(paddy, _, _) | :closing(paddy) | :left_open(paddy) = span.status else continue
     seconds = span.end - span.start
     edit totals = all_totals[paddy]
     totals.drew += seconds
-    if span.status is :watering(_, _, _) { totals.turns += 1 } else { totals.left_open += seconds }
+    if span.status is :watering(_, _, _) { totals.turns += 1 }
+    if span.status is :left_open(_) { totals.left_open += seconds }
     totals.longest_dry = max(totals.longest_dry, span.start - totals.shut_at)
     totals.shut_at = span.end
   }
@@ -99,6 +100,7 @@ fn name(paddy: Paddy) -> Text { "paddy {paddy + 1}" }
 fn status_text(plan: Plan, status: Status) -> Text {
   match status {
     :watering(paddy, _, allowed) => turn_text(paddy, allowed, plan.ration(paddy).share)
+    :closing(paddy) => "{name(paddy)}'s gate is closing"
     :left_open(paddy) => "{name(paddy)} keeps drawing: its gate was left open, so the others wait"
     :paused(reason) => "pause: {reason_text(reason)}"
   }

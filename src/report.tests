@@ -39,7 +39,7 @@ test "the summary gives each count its own name" {
 
 type OneOfThree = Int where 0 <= it <= 2
 type Length = Int where 1 <= it <= 5000
-type Stretch = waters(OneOfThree) | is_left_open(OneOfThree) | pauses
+type Stretch = waters(OneOfThree) | closes(OneOfThree) | is_left_open(OneOfThree) | pauses
 
 // Reads a length such as 1h5s back from the report.
 fn seconds_in(text: Str) -> Int {
@@ -56,6 +56,10 @@ test "the printed lines and totals account for every second" (stretches: List<(S
         turns[paddy] += 1
         drew[paddy] += length
         :watering(paddy, 1, 600)
+      }
+      :closes(paddy) => {
+        drew[paddy] += length
+        :closing(paddy)
       }
       :is_left_open(paddy) => {
         drew[paddy] += length

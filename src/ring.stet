@@ -12,7 +12,11 @@ pub data Sluice {
   is_up: Bool = true,
   is_open: Bool = false,
   meter: Int = 0,  // How many seconds the gate has been open. It works without the controller.
+  wound: Int = 0,  // How many seconds the motor has run in this closing.
 }
+
+// A crash stops the motor.
+pub fn Sluice.is_closing(self) -> Bool { @is_up and @controller.is_closing() }
 
 // What has become of a token since it was made.
 pub type Delivery =
@@ -177,8 +181,9 @@ pub fn Ring.tick(edit self, paddy: Paddy) -> Message? {
 
   edit sluice = @sluices[paddy]
   spec was_open = sluice.is_open
-  message = sluice.controller.tick(sluice.meter)
-  sluice.is_open = sluice.controller.wants_gate_open()
+  message = sluice.controller.tick(sluice.meter, sluice.wound >= @plan.shut_seconds)
+  sluice.is_open = sluice.controller.has_gate_open()
+  if not sluice.is_open { sluice.wound = 0 }
   @turns = proof_only(if sluice.is_open and not was_open { @turns + [@newest] } else { @turns })
   if message is some(:pass(token)) and token > @newest {
     @newest = token
@@ -238,7 +243,7 @@ pub fn Ring.deliver(edit self, paddy: Paddy, message: Message) -> Message? {
 
   edit sluice = @sluices[paddy]
   answer = sluice.controller.receive(message)
-  sluice.is_open = sluice.controller.wants_gate_open()
+  sluice.is_open = sluice.controller.has_gate_open()
   @sent = proof_only(with_message(@sent, answer))
 
   spec next = world_of(@sluices, @newest, @sent)
@@ -286,7 +291,7 @@ pub fn Ring.restart(edit self, paddy: Paddy) {
   controller = Controller.restarted(@plan, paddy, @sluices[paddy].controller.memory)
   @sluices[paddy] = Sluice {
     controller,
-    is_open: controller.wants_gate_open(),
+    is_open: controller.has_gate_open(),
     meter: @sluices[paddy].meter,
   }
 
@@ -304,17 +309,23 @@ pub fn Ring.restart(edit self, paddy: Paddy) {
   }
 }
 
-// Lets one real second's water flow, whatever the controllers' clocks say.
+// Lets one real second's water flow, and a motor run, whatever the controllers' clocks say.
 pub fn Ring.flow(edit self) {
   claim identical(self, Ring { ..old self, sluices: @sluices })
 
-  // An open gate's meter counts that second, even if its controller is down. Nothing else changes.
+  // An open gate's meter counts that second, even if its controller is down, and a closing gate is
+  // wound down by that much. Nothing else changes.
   claim @sluices.size == old @sluices.size and every paddy, sluice in old @sluices {
-    @sluices[paddy] == Sluice { ..sluice, meter: @sluices[paddy].meter }
-      and @sluices[paddy].meter == sluice.meter + if sluice.is_open { 1 } else { 0 }
+    @sluices[paddy]
+        == Sluice { ..sluice, meter: @sluices[paddy].meter, wound: @sluices[paddy].wound }
+      and @sluices[paddy].meter == sluice.meter + (if sluice.is_open { 1 } else { 0 })
+      and @sluices[paddy].wound == sluice.wound + (if sluice.is_closing() { 1 } else { 0 })
   }
 
-  if @drawing() is some(paddy) { @sluices[paddy].meter += 1 }
+  paddy = @drawing() else return
+  edit sluice = @sluices[paddy]
+  sluice.meter += 1
+  if sluice.is_closing() { sluice.wound += 1 }
 }
 
 // Returns the paddy whose gate is open.

@@ -9,7 +9,11 @@ part truth
 // The token, its announcement and the witnesses' answers each take one trip.
 const handover_seconds = 3 * latency
 
-pub type Status = watering(paddy: Paddy, lap: Int, allowed: Int) | left_open(Paddy) | paused(Reason)
+pub type Status =
+  | watering(paddy: Paddy, lap: Int, allowed: Int)
+  | closing(Paddy)
+  | left_open(Paddy)
+  | paused(Reason)
 
 pub type Reason =
   | handover(to: Paddy)
@@ -30,6 +34,7 @@ pub fn status_of(ring: Ring, token_age: Int) -> Status {
   paddy = ring.drawing() else return :paused(pause_reason(ring, token_age))
   sluice = ring.sluices[paddy]
   if not sluice.is_up { return :left_open(paddy) }
+  if sluice.is_closing() { return :closing(paddy) }
   :watering(_, allowed) = sluice.controller.role else panic("a gate is open outside a turn")
   :watering(paddy, ring.newest.lap, allowed)
 }

@@ -25,6 +25,18 @@ test "a calm run has only turns and handovers" {
   ]
 }
 
+const slow_gates = Scenario { ..calm, plan: Plan { ..calm.plan, shut_seconds: 6 } }
+
+test "closing is the last part of a turn" {
+  expect Timeline.of(Scenario { ..slow_gates, seconds: 30 }).spans == [
+    Span { start: 0, end: 2, status: :paused(:handover(0)) },
+    Span { start: 2, end: 16, status: :watering(0, 1, 20) },
+    Span { start: 16, end: 22, status: :closing(0) },
+    Span { start: 22, end: 25, status: :paused(:handover(1)) },
+    Span { start: 25, end: 30, status: :watering(1, 1, 20) },
+  ]
+}
+
 // Returns each turn's paddy, and how long it watered with its controller up.
 fn turn_lengths(scenario: Scenario) -> List<(Int, Int)> {
   var lengths = List<(Int, Int)>()

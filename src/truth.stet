@@ -8,9 +8,14 @@ pub spec fn Status.is_true_of(self, ring: Ring, token_age: Int) -> Bool {
     :watering(paddy, lap, allowed) => ring.sluices.get(paddy) is some(sluice)
       and sluice.is_open
       and sluice.is_up
+      and not sluice.is_closing()
       and lap == sluice.controller.memory.latest.lap
       and sluice.controller.role is :watering(_, length)
       and allowed == length
+    :closing(paddy) => ring.sluices.get(paddy) is some(sluice)
+      and sluice.is_open
+      and sluice.is_up
+      and sluice.is_closing()
     :left_open(paddy) =>
       ring.sluices.get(paddy) is some(sluice) and sluice.is_open and not sluice.is_up
     :paused(reason) => (every sluice in ring.sluices { not sluice.is_open })
