@@ -14,6 +14,8 @@ pub spec fn is_well_formed(controller: Controller) -> Bool {
   memory = controller.memory
   memory.latest.generation <= memory.promised and match controller.role {
     :waiting | :passing(_) => true
+    :recovering =>
+      memory.latest.holder == controller.paddy and memory.latest.generation == memory.promised
     :asking(witnesses) => holds_own_token(controller, witnesses)
     :watering(witnesses, _) =>
       holds_own_token(controller, witnesses) and is_majority(witnesses.answered)
@@ -64,6 +66,7 @@ pub spec fn Step.earns_role(self) -> Bool {
     :waiting => true
     :asking(witnesses) => @before.role is not :watering(_, _) and @earns_witnesses(witnesses)
     :watering(witnesses, _) => @earns_witnesses(witnesses)
+    :recovering => @before.has_gate_open() and @after.memory == @before.memory
     :passing(token) => @before.role == :passing(token) or @sent == :pass(token)
     :proposing(poll) => @earns_poll(poll)
   }
@@ -124,7 +127,7 @@ pub spec fn Step.tells_truth(self) -> Bool {
 pub spec fn Step.may_pass(self, token: Token) -> Bool {
   memory = @before.memory
   match @before.role {
-    :waiting | :asking(_) => false
+    :waiting | :asking(_) | :recovering => false
     :passing(earlier) => token == earlier
     :watering(_, _) => token.generation == memory.latest.generation
       and token > memory.latest

@@ -53,9 +53,10 @@ pub fn Poll.permits_replacement(self) -> Bool {
 
 pub type Role =
   | waiting
-  | asking(witnesses: Roll)  // It holds the token, and its gate is still shut.
-  // This is the only role in which the gate is open. The turn includes closing it.
-  | watering(witnesses: Roll, allowed: Positive)
+  | asking(witnesses: Roll)                       // It holds the token, and its gate is still shut.
+  // The gate is open only in these two roles.
+  | watering(witnesses: Roll, allowed: Positive)  // The turn includes closing the gate.
+  | recovering                                    // It's closing the gate that its crash left open.
   | passing(Token)
   | proposing(Poll)
 
@@ -75,7 +76,7 @@ pub fn Controller.new(plan: Plan, paddy: Paddy) -> Controller {
   claim result.ration == plan.ration(paddy)
 
   memory = Memory { promised: first_token.generation, latest: first_token }
-  idle = Controller.restarted(plan, paddy, memory)
+  idle = Controller.restarted(plan, paddy, memory, is_open: false)
   if paddy != first_token.holder { return idle }
 
   // No message brings the first token, so its announcement is due at the first tick.
@@ -83,24 +84,27 @@ pub fn Controller.new(plan: Plan, paddy: Paddy) -> Controller {
   Controller { ..idle, role: :asking(witnesses), seconds_in_role: resend_interval - 1 }
 }
 
-// A controller that restarts holds no token, so it shuts its gate.
-pub fn Controller.restarted(plan: Plan, paddy: Paddy, memory: Memory) -> Controller {
+// A controller that restarts holds no token, so it closes its gate if that's open.
+pub fn Controller.restarted(plan: Plan, paddy: Paddy, memory: Memory, is_open: Bool) -> Controller {
   Controller {
     paddies: plan.paddies,
     paddy,
     ration: plan.ration(paddy),
     shut_seconds: plan.shut_seconds,
     memory,
-    role: :waiting,
+    role: if is_open and plan.shut_seconds > 0 { :recovering } else { :waiting },
   }
 }
 
-pub fn Controller.has_gate_open(self) -> Bool { @role is :watering(_, _) }
+pub fn Controller.has_gate_open(self) -> Bool { @role is :watering(_, _) | :recovering }
 
-// Whether it's running the motor. It starts early enough for the gate to be seated as the turn
-// ends.
+// Whether it's running the motor. In a turn, it starts just in time to seat the gate as that ends.
 pub fn Controller.is_closing(self) -> Bool {
-  @role is :watering(_, allowed) and @seconds_in_role >= allowed - @shut_seconds
+  match @role {
+    :watering(_, allowed) => @seconds_in_role >= allowed - @shut_seconds
+    :recovering => true
+    else => false
+  }
 }
 
 fn Controller.become(edit self, take role: Role) {
@@ -116,12 +120,13 @@ pub fn Controller.receive(edit self, message: Message) -> Message? {
   claim result is not some(:pass(_))
   claim @has_gate_open() == (old self).has_gate_open()
 
-  // It takes its own token, unless it has already given that generation up or is busy watering.
+  // It takes its own token, unless it has already given that generation up or its gate is open.
   claim if message is :pass(token) and token.holder == @paddy and not @has_gate_open() {
     @memory.latest >= token or @memory.promised > token.generation
   }
 
-  // A false alarm doesn't cut a turn short. The proposer repeats itself, and is answered afterward.
+  // A false alarm doesn't cut a turn short, and a gate that's closing can't be confirmed shut. The
+  // proposer repeats itself, and is answered afterward.
   if @has_gate_open() and message is not :witness(_, _) { return none }
 
   match message {
@@ -193,6 +198,10 @@ pub fn Controller.tick(edit self, meter: Int, is_wound_down: Bool) -> Message? {
     :watering(witnesses, _) if @is_closing() and is_wound_down => {
       @hand_over(@memory.latest.generation, @memory.latest, witnesses)
     }
+    :recovering if is_wound_down => {
+      @become(:waiting)
+      none
+    }
     :proposing(poll) if poll.permits_replacement() and not @awaits_next_in_line(poll) => {
       @hand_over(@memory.promised, poll.latest, poll.approvals)
     }
@@ -232,7 +241,7 @@ fn Controller.propose(edit self) -> Message {
 // Returns the message that the controller keeps repeating in its present role.
 fn Controller.reminder(self) -> Message? {
   match @role {
-    :waiting => none
+    :waiting | :recovering => none
     :asking(_) | :watering(_, _) => :announce(@memory.latest)
     :passing(token) => :pass(token)
     :proposing(_) => :propose(@memory.promised)

@@ -135,10 +135,22 @@ test "a holder confirms nothing until its turn is over" {
   expect holder.receive(:propose(proposal)) == :approve(proposal, 0, first_token)
 }
 
+test "a controller that restarts with its gate open is silent until the gate is seated" {
+  memory = watering_with([1, 2]).memory
+  var after = Controller.restarted(Plan { ..plan, shut_seconds: 3 }, 0, memory, is_open: true)
+  for _ in 0..100 {
+    expect after.is_closing() and after.has_gate_open()
+    expect after.receive(:propose(proposal)) is none and after.tick(0, false) is none
+  }
+
+  expect after.tick(0, true) is none and not after.has_gate_open()
+  expect after.receive(:propose(proposal)) == :approve(proposal, 0, first_token)
+}
+
 test "an approval binds a controller even after a crash" {
   var before = Controller.new(plan, 1)
   _ = before.receive(:propose(proposal))
-  var after = Controller.restarted(plan, 1, before.memory)
+  var after = Controller.restarted(plan, 1, before.memory, is_open: false)
   expect after.receive(:pass(second_token)) is none
   expect after.receive(:announce(Token { ..second_token, holder: 3 })) is none
   expect after.receive(:propose(Generation { round: 1, issuer: 0 })) is none
@@ -148,7 +160,7 @@ test "an approval binds a controller even after a crash" {
 test "a token isn't taken a second time after a crash" {
   var before = Controller.new(plan, 1)
   _ = before.receive(:pass(second_token))
-  var after = Controller.restarted(plan, 1, before.memory)
+  var after = Controller.restarted(plan, 1, before.memory, is_open: false)
   expect after.receive(:pass(second_token)) is none
 }
 

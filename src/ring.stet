@@ -70,7 +70,7 @@ pub type Ring {
     token < @newest or (token == @newest and has_begun_turn(@sluices, token))
   }
   claim every sluice in @sluices {
-    sluice.is_open == (sluice.controller.role is :watering(_, _))
+    sluice.is_open == (sluice.controller.role is :watering(_, _) | :recovering)
   }
   claim world_of(@sluices, @newest, @sent).is_safe()
   claim every turn in @turns { has_reached(world_of(@sluices, @newest, @sent), turn) }
@@ -280,15 +280,20 @@ pub fn Ring.crash(edit self, paddy: Paddy) {
 pub fn Ring.restart(edit self, paddy: Paddy) {
   claim identical(self, Ring { ..old self, sluices: @sluices })
 
-  // It comes back with its memory, no token and a shut gate, and the others aren't touched.
-  claim @sluices[paddy].is_up and not @sluices[paddy].is_open
+  // It comes back with its memory and no token, and the others aren't touched.
+  claim @sluices[paddy].is_up
   claim @sluices[paddy].controller.memory == old @sluices[paddy].controller.memory
-  claim @sluices[paddy].controller.role is :waiting
+  claim @sluices[paddy].controller.role is :waiting | :recovering
   claim @sluices[paddy].meter == old @sluices[paddy].meter
   claim @sluices == (old @sluices).with_item_at(paddy, @sluices[paddy])
 
+  // A gate that was left open has its whole closing ahead of it. One that was shut needs none.
+  claim @sluices[paddy].is_open == (old @sluices[paddy].is_open and @plan.shut_seconds > 0)
+  claim @sluices[paddy].is_closing() == @sluices[paddy].is_open and @sluices[paddy].wound == 0
+
   spec world = world_of(@sluices, @newest, @sent)
-  controller = Controller.restarted(@plan, paddy, @sluices[paddy].controller.memory)
+  controller =
+    Controller.restarted(@plan, paddy, @sluices[paddy].controller.memory, @sluices[paddy].is_open)
   @sluices[paddy] = Sluice {
     controller,
     is_open: controller.has_gate_open(),

@@ -36,6 +36,7 @@ pub spec fn World.accounts_for(self, paddy: Int) -> Bool {
         | :watering(witnesses, _) => every other, has_answered in witnesses.answered {
           if has_answered { other == paddy or @has_witnessed(other, memory.latest) }
         }
+      :recovering => is_majority(@witnesses(memory.latest))
       :passing(token) => @sent.has(:pass(token))
       :proposing(poll) => @sent.has(:pass(poll.latest))
         and every other, has_answered in poll.approvals.answered {
@@ -63,6 +64,13 @@ pub spec fn World.bears_out(self, message: Message) -> Bool {
 
 pub spec fn World.has_witnessed(self, paddy: Int, token: Token) -> Bool {
   @sent.any(message => message is :witness(seen, by) and seen == token and by == paddy)
+}
+
+// Flags the token's holder, and the controllers that have witnessed it.
+pub spec fn World.witnesses(self, token: Token) -> [Bool] {
+  @controllers.map(
+    controller => controller.paddy == token.holder or @has_witnessed(controller.paddy, token)
+  )
 }
 
 // The paddy proposed this very generation, or sent its approval of it.
@@ -107,12 +115,12 @@ pub spec fn World.is_dead(self, token: Token) -> Bool {
   @is_spent(token) or is_majority(@refusers(token))
 }
 
-// The token's holder doesn't hold it now, and will never take it.
+// The token's holder doesn't hold it now, has no gate open for it, and will never take it.
 pub spec fn World.is_spent(self, token: Token) -> Bool {
   holder = @controllers.get(token.holder) else return true
   holder.memory.promised > token.generation
     or holder.memory.latest > token
-    or (holder.memory.latest == token and not is_holding(holder))
+    or (holder.memory.latest == token and not is_holding(holder) and not holder.has_gate_open())
 }
 
 // Flags the controllers that haven't witnessed the token, and never will.

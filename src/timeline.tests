@@ -37,6 +37,34 @@ test "closing is the last part of a turn" {
   ]
 }
 
+test "a gate that a crash left open takes the whole time to close, even if it was partway" {
+  crash = each(10, 16, 19, 22)  // The last is the very second in which it would have been shut.
+  spans = Timeline.of(Scenario { ..slow_gates, seconds: 32, crashes: [outage(0, crash, 25)] }).spans
+  expect spans.last_items(3) == [
+    Span { start: crash, end: 25, status: :left_open(0) },
+    Span { start: 25, end: 31, status: :closing(0) },
+    Span { start: 31, end: 32, status: :paused(:lost_in_crash(0)) },
+  ]
+}
+
+test "a second crash starts the closing over, and the vote waits for the gate to be seated" {
+  crashes = [outage(0, 10, 60), outage(0, 65, 66)]
+  expect Timeline.of(Scenario { ..slow_gates, seconds: 80, crashes }).spans[2..] == [
+    Span { start: 10, end: 60, status: :left_open(0) },
+    Span { start: 60, end: 65, status: :closing(0) },
+    Span { start: 65, end: 66, status: :left_open(0) },
+    Span { start: 66, end: 72, status: :closing(0) },
+    Span { start: 72, end: 77, status: :paused(:unconfirmed(1, 0)) },  // It asks again at 75.
+    Span { start: 77, end: 80, status: :paused(:handover(1)) },
+  ]
+}
+
+test "a gate that's already shut needs no closing" {
+  crash = each(outage(0, 23, 24), outage(1, 23, 24), outage(1, 24, 26), outage(3, 10, 18))
+  statuses = between_turns(Scenario { ..slow_gates, crashes: [crash] })
+  expect statuses[0] == :closing(0) and statuses[1..].all(status => status is :paused(_))
+}
+
 // Returns each turn's paddy, and how long it watered with its controller up.
 fn turn_lengths(scenario: Scenario) -> List<(Int, Int)> {
   var lengths = List<(Int, Int)>()
