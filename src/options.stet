@@ -19,6 +19,7 @@ pub data Options {
   turn: Seconds = 10m,          // how long each waters, unless it has its own share
   share: List<ShareOption>,     // give a paddy its own length of turn, as in 2=15m for paddy 2
   make_up: Seconds?,            // make up lost water, in turns up to this much longer than a share
+  shut_time: Seconds?,          // how long a gate takes to close, as the last part of its turn
   length: Seconds = 1h,         // how long to simulate
   seed: Int = 1,                // the same seed gives the same run
   loss: Percent = 0,            // the share of messages that are lost
@@ -34,6 +35,8 @@ pub data Options {
   where share.all(option => option.number <= paddies),
     "--share names a paddy that isn't on the canal",
     names_each_once(share), "--share gives one paddy two shares",
+    leaves_time_to_water(shut_time, paddies, turn, share),
+    "--shut-time has to be less than half of every paddy's share",
     names_only_paddies(crash, paddies), "--crash names a paddy that isn't on the canal",
     names_only_paddies(cut, paddies), "--cut names a paddy that isn't on the canal"
 
@@ -54,6 +57,7 @@ pub fn Options.scenario(self) -> Scenario {
       turn_seconds: @turn.seconds(),
       shares: Map.of(@share, option => (option.number - 1, option.length.seconds())),
       make_up: if @make_up is some(extra) { extra.seconds() } else { none },
+      shut_seconds: @shut_time?.seconds() else 0,
     },
     seconds: @length.seconds(),
     seed: @seed,
@@ -92,6 +96,18 @@ pub ShareOption is FromText {
 
 fn names_each_once(shares: [ShareOption]) -> Bool {
   Set.of(shares.map(share => share.number)).size == shares.size
+}
+
+// A turn may be as short as half a share. `turn` is nobody's share if each paddy has its own.
+fn leaves_time_to_water(
+  shut_time: Seconds?,
+  paddies: Int,
+  turn: Seconds,
+  shares: [ShareOption],
+) -> Bool {
+  closing = shut_time else return true
+  shares.all(share => 2 * closing.seconds() < share.length.seconds())
+    and (shares.size == paddies or 2 * closing.seconds() < turn.seconds())
 }
 
 // An outage as the user writes it, with paddies counted from 1.

@@ -27,7 +27,7 @@ test "each option sets its own part of the scenario" {
     --paddies 7 --turn 2m --for 3h --seed -4 --loss 11 --late 12 --repeat 13 --max-delay 14s
     --crash-every 15m --max-downtime 16s --faults-until 2h
     --crash 7@1m+5s --crash 1@0s+1h --cut 3@20s+1m30s
-    --share 7=17s --share 1=18m --make-up 19s
+    --share 7=17s --share 1=18m --make-up 19s --shut-time 8s
     """
   expect scenario_of(arguments) == Scenario {
     plan: Plan {
@@ -35,6 +35,7 @@ test "each option sets its own part of the scenario" {
       turn_seconds: 120,
       shares: Map.of_pairs([(6, 17), (0, 1080)]),
       make_up: 19,
+      shut_seconds: 8,
     },
     seconds: 10_800,
     seed: -4,
@@ -50,4 +51,14 @@ test "each option sets its own part of the scenario" {
     crashes: [Outage { paddy: 6, start: 60, end: 65 }, Outage { paddy: 0, start: 0, end: 3600 }],
     cuts: [Outage { paddy: 2, start: 20, end: 110 }],
   }
+}
+
+test "a gate may take anything less than half of the shortest share that a paddy really has" {
+  (arguments, seconds) = each(
+    ("--shut-time 4m59s", 299),
+    ("--turn 3s --shut-time 1s", 1),
+    ("--share 2=41s --shut-time 20s", 20),
+    ("--paddies 2 --turn 1s --share 1=5m --share 2=6m --shut-time 2m", 120),
+  )
+  expect scenario_of(arguments).plan.shut_seconds == seconds
 }
