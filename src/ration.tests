@@ -6,43 +6,48 @@ import ./scenario { Faults, Outage, Percent, Scenario }
 import ./simulation { Simulation }
 import ./timeline { Timeline }
 
-data Account { share: Int, drawn: Int = 0, dry: Int = 0, longest_dry: Int = 0 }
+data Account { share: Int, drawn: Int = 0, left_open: Int = 0, dry: Int = 0, longest_dry: Int = 0 }
 
 // `was_behind` is what the paddy was owed for the laps before this one.
-data Turn { paddy: Int, lap: Int, was_behind: Int, allowed: Int, length: Int = 0 }
+data Turn { paddy: Int, lap: Int, was_behind: Int, allowed: Int }
 
 // It reads no meter and shares no code with ration.stet. It takes each lap from the token.
 type Bookkeeper {
   simulation: Simulation,
   make_up: Int?,
+  shut_seconds: Int,
   accounts: List<Account>,
   turns: List<Turn> = [],
+  shuts_at: Int = 0,                // When the open gate is due to be shut, unless there's a crash.
+  closings: List<(Int, Int)> = [],  // Each second in which a gate is closing, with its paddy.
 }
 
 fn Bookkeeper.watch_second(edit self) {
   before = copy @simulation.ring.sluices
+  now = @simulation.now
   _ = @simulation.step()
   for paddy, sluice in copy @simulation.ring.sluices {
-    if sluice.is_open and not before[paddy].is_open { @begin_turn(paddy) }
+    if sluice.is_open and not before[paddy].is_open { @begin_turn(paddy, now) }
     edit account = @accounts[paddy]
     account.dry = if sluice.is_open { 0 } else { account.dry + 1 }
     account.longest_dry = max(account.longest_dry, account.dry)
     if not sluice.is_open and not before[paddy].is_open { continue }
 
-    // A controller that stays up shuts its gate just when the turn is over.
-    edit turn = @turns[@turns.size - 1]
-    if sluice.is_up and before[paddy].is_up {
-      expect sluice.is_open == (turn.length < turn.allowed)
-    }
+    // A gate is shut just when the turn is over, or a whole closing after a restart.
+    if sluice.is_up and not before[paddy].is_up { @shuts_at = now + @shut_seconds }
+    expect sluice.is_open == (now < @shuts_at or not sluice.is_up)
+    if not sluice.is_open { continue }
 
-    if sluice.is_open {
-      account.drawn += 1
-      turn.length += 1
+    account.drawn += 1
+    if not sluice.is_up {
+      account.left_open += 1
+    } else if @shuts_at - now <= @shut_seconds {
+      @closings.push((now, paddy))
     }
   }
 }
 
-fn Bookkeeper.begin_turn(edit self, paddy: Int) {
+fn Bookkeeper.begin_turn(edit self, paddy: Int, now: Int) {
   lap = @simulation.ring.newest.lap
   expect not @turns.any(turn => turn.paddy == paddy and turn.lap == lap)
 
@@ -53,6 +58,7 @@ fn Bookkeeper.begin_turn(edit self, paddy: Int) {
   }
 
   @turns.push(Turn { paddy, lap, was_behind: (lap - 1) * share - drawn, allowed })
+  @shuts_at = now + allowed
 }
 
 fn Bookkeeper.watch_turns(edit self, count: Int) {
@@ -72,7 +78,8 @@ type Second = Int where 0 <= it <= 200
 // A run whose faults are all over by `calm_from`.
 data Trial {
   paddies: FewPaddies,
-  shares: [Short; 5],
+  shares: [Short; 5],  // Each is that much more than twice the time to close.
+  shut_time: Short?,
   seed: Int,
   chances: (Percent, Percent, Percent),
   uptime: Short,
@@ -81,14 +88,16 @@ data Trial {
 
 const calm_from = 500
 
+fn Trial.share(self, paddy: Int) -> Positive { @shares[paddy] + 2 * (@shut_time else 0) }
+
 fn Trial.scenario(self, make_up: Short?) -> Scenario {
   (loss, repeat, late) = @chances
   [crash, cut] = @outages.map(((paddy, start, length)) => {
     Outage { paddy: paddy % @paddies, start, end: start + length }
   }) else panic("there are two")
 
-  var plan = Plan { paddies: @paddies, turn_seconds: @shares[0] }
-  for paddy in 1..@paddies { plan.shares[paddy] = @shares[paddy] }
+  var plan = Plan { paddies: @paddies, turn_seconds: @share(0), shut_seconds: @shut_time else 0 }
+  for paddy in 1..@paddies { plan.shares[paddy] = @share(paddy) }
   if make_up is some(extra) { plan.make_up = extra }
   faults = Faults {
     loss,
@@ -108,7 +117,8 @@ fn Trial.watch(self, make_up: Short?) -> Bookkeeper {
   var keeper = Bookkeeper {
     simulation: Simulation.new(@scenario(make_up)),
     make_up: if make_up is some(extra) { extra } else { none },
-    accounts: @shares[..@paddies].map(share => Account { share }),
+    shut_seconds: @shut_time else 0,
+    accounts: List.filled_by(@paddies, paddy => Account { share: @share(paddy) }),
   }
 
   for _ in 0..calm_from { keeper.watch_second() }
@@ -140,7 +150,7 @@ fn seconds_in(text: Str) -> Int {
 test "the report agrees with the books, whatever the faults" (trial: Trial, make_up: Short?) {
   keeper = trial.watch(make_up)
   var scenario = trial.scenario(make_up)
-  scenario.plan.shares[0] = trial.shares[0]  // Even a lone paddy gets the extra columns.
+  scenario.plan.shares[0] = trial.share(0)  // Even a lone paddy gets the extra columns.
   rows = report(scenario.plan, Timeline.of(scenario)).lines().map(line => line.words().list())
 
   turn_rows = rows.filter(row => row.get(4) is some("waters" | "waters,"))
@@ -156,6 +166,22 @@ test "the report agrees with the books, whatever the faults" (trial: Trial, make
     }
   }
 
+  var closings = List<(Int, Int)>(), now = 0
+  for row in rows[1..rows.size - 6 - trial.paddies] {
+    if row[1] == "*" { continue }
+    end = now + seconds_in(row[1])
+    if row[2..] is ["paddy", whose, "gate", "is", "closing"] {
+      number = whose.trim_suffix("'s").to_int() else panic("not a paddy")
+      for second in now..end { closings.push((second, number - 1)) }
+    }
+
+    now = end
+  }
+
+  expect closings == keeper.closings and now == calm_from
+  expect seconds_in(rows[rows.size - 3][2])
+    == calm_from - keeper.accounts.sum(account => account.drawn)
+
   // A share falls due each time that the turn reaches a paddy or goes past it.
   places = if keeper.turns.last() is some(last) {
     (last.lap - 1) * trial.paddies + last.paddy + 1
@@ -167,6 +193,8 @@ test "the report agrees with the books, whatever the faults" (trial: Trial, make
     var owed = -account.drawn
     for _ in paddy..places by trial.paddies { owed += account.share }
     row = rows[rows.size - 4 - trial.paddies + paddy]
-    expect row[4..].map(cell => seconds_in(cell)) == [account.share, owed, account.longest_dry]
+    expect row[1] == "{keeper.turns.count(turn => turn.paddy == paddy)}"
+    expect row[2..].map(cell => seconds_in(cell))
+      == [account.drawn, account.left_open, account.share, owed, account.longest_dry]
   }
 }

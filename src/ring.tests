@@ -11,13 +11,17 @@ type Bench {
   current: Token = first_token,  // The first token of the latest generation.
   newest: Token = first_token,   // The latest token that was passed.
   turns: List<Paddy> = [],
+  closed_for: Int = 0,  // Real seconds of closing since the gate opened or was restarted.
 }
 
-fn Bench.new(paddies: Int) -> Bench {
+fn Bench.new(paddies: Int, shut_seconds: Size = 0) -> Bench {
   var holding = List<Token?>()
   holding.grow_to(paddies, none)
   holding[0] = first_token
-  Bench { ring: Ring.new(Plan { paddies, turn_seconds: 4 }), holding }
+  Bench {
+    ring: Ring.new(Plan { paddies, turn_seconds: 4 + 2 * shut_seconds, shut_seconds }),
+    holding,
+  }
 }
 
 fn Bench.record(edit self, paddy: Paddy, was_open: Bool, message: Message?) {
@@ -29,7 +33,10 @@ fn Bench.record(edit self, paddy: Paddy, was_open: Bool, message: Message?) {
     expect @used.all(earlier => (earlier.lap, earlier.holder) < (token.lap, paddy))
     @used.add(token)
     @turns.push(paddy)
+    @closed_for = 0
   }
+
+  if was_open and not @ring.sluices[paddy].is_open { expect @closed_for >= @ring.plan.shut_seconds }
 
   if message is some(:announce(token)) { @holding[paddy] = token }
   if message is some(:pass(token)) and token.generation > @current.generation {
@@ -70,6 +77,21 @@ fn Bench.deliver(edit self, paddy: Paddy, message: Message) {
   @record(paddy, was_open, answer)
 }
 
+fn Bench.restart(edit self, paddy: Paddy) {
+  was_open = @ring.sluices[paddy].is_open
+  if was_open { @closed_for = 0 }
+  @ring.restart(paddy)
+  @record(paddy, was_open, none)
+}
+
+fn Bench.flow(edit self) {
+  if @ring.sluices.any(sluice => sluice.is_up and sluice.controller.is_closing()) {
+    @closed_for += 1
+  }
+
+  @ring.flow()
+}
+
 // Runs on a network that delivers each message once, a second later, except to the deaf paddies.
 fn Bench.run(edit self, seconds: Int, deaf: [Paddy] = []) {
   for _ in 0..seconds {
@@ -84,6 +106,8 @@ fn Bench.run(edit self, seconds: Int, deaf: [Paddy] = []) {
 
       @tick(paddy)
     }
+
+    @flow()
   }
 }
 
@@ -147,10 +171,11 @@ test "a minority waters nothing and replaces nothing" {
 // One step of a hostile world. Clocks run at any speed, and any message that was ever sent may
 // arrive anywhere, any number of times. Recent ones are likelier, so that the ring gets somewhere.
 fn Bench.misbehave(edit self, edit rng: random.Rng) {
+  if rng.below(10) == 0 { @flow() }
   paddy = rng.below(@ring.sluices.size)
   match rng.below(100) {
     0 => @ring.crash(paddy)
-    1..=3 => @ring.restart(paddy)
+    1..=3 => @restart(paddy)
     4..=5 => for _ in 0..40 { @tick(paddy) }
     6..=25 => @tick(paddy)
     26..=35 => if rng.choice(@sent) is some(message) { @deliver(paddy, message) }
@@ -166,16 +191,17 @@ test "the rules hold in a hostile world, and afterward every paddy gets its turn
   paddies: FewPaddies,
   seed: Int,
 ) {
-  var bench = Bench.new(paddies), rng = random.new(seed)
+  shut_seconds = each(0, 3)
+  var bench = Bench.new(paddies, shut_seconds), rng = random.new(seed)
   for _ in 0..3000 { bench.misbehave(edit rng) }
 
   for paddy in 0..paddies {
-    if not bench.ring.sluices[paddy].is_up { bench.ring.restart(paddy) }
+    if not bench.ring.sluices[paddy].is_up { bench.restart(paddy) }
   }
 
   bench.next_unsent = bench.sent.size
   bench.run(120)
   bench.turns.clear()
-  bench.run(7 * paddies)
+  bench.run((bench.ring.plan.turn_seconds + 3) * paddies)
   expect Set.of(bench.turns).size == paddies
 }

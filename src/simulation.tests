@@ -181,8 +181,8 @@ test "once faults clear, the paddies take their turns in order again" (
     until: 1000,
   }
 
-  var simulation =
-    Simulation.new(Scenario { ..calm, plan: Plan { paddies, turn_seconds }, seed, faults })
+  plan = Plan { paddies, turn_seconds, shut_seconds: each(0, (turn_seconds - 1) / 2) }
+  var simulation = Simulation.new(Scenario { ..calm, plan, seed, faults })
 
   // The last faults run their course.
   _ = simulation.run_for(1000 + max(2 * max_delay, max_downtime))
@@ -228,7 +228,7 @@ test "after any crashes and cuts, the paddies take their turns in order again" (
 ) {
   var simulation = Simulation.new(Scenario {
     ..calm,
-    plan: Plan { paddies, turn_seconds },
+    plan: Plan { paddies, turn_seconds, shut_seconds: each(0, (turn_seconds - 1) / 2) },
     crashes: outages_of(crashes, paddies),
     cuts: outages_of(cuts, paddies),
   })

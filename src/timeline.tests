@@ -157,14 +157,14 @@ test "a vote whose proposer crashes is taken up by another" {
 
 test "the spans cover every second, and agree with the gates" (seed: Int, loss: Percent) {
   faults = Faults { loss, repeat: 10, late: 10, crash_every: 300, max_downtime: 60 }
-  scenario = Scenario { ..calm, seconds: 1000, seed, faults }
+  scenario = Scenario { ..each(calm, slow_gates), seconds: 1000, seed, faults }
   var simulation = Simulation.new(scenario)
   for span in Timeline.of(scenario).spans {
     expect span.start == simulation.now and span.start < span.end
     for _ in span.start..span.end {
       _ = simulation.step()
       for paddy, sluice in simulation.ring.sluices {
-        expect (span.status is :watering(drawing, _, _) and drawing == paddy)
+        expect (span.status is :watering(drawing, _, _) | :closing(drawing) and drawing == paddy)
           == (sluice.is_open and sluice.is_up)
         expect (span.status == :left_open(paddy)) == (sluice.is_open and not sluice.is_up)
       }
@@ -269,9 +269,15 @@ fn Onlooker.believes(self, reason: Reason) -> Bool {
 }
 
 // Checks each pause of a faulty run, and returns the reasons that were given.
-fn checked_reasons(paddies: Int, loss: Percent, seed: Int) -> List<Reason> {
+fn checked_reasons(paddies: Int, loss: Percent, seed: Int, shut_seconds: Size = 0) -> List<Reason> {
   faults = Faults { loss, repeat: 10, late: 20, max_delay: 30, crash_every: 100, max_downtime: 30 }
-  scenario = Scenario { plan: Plan { paddies, turn_seconds: 5 }, seconds: 2000, seed, faults }
+  scenario = Scenario {
+    plan: Plan { paddies, turn_seconds: 5, shut_seconds },
+    seconds: 2000,
+    seed,
+    faults,
+  }
+
   var onlooker = Onlooker { simulation: Simulation.new(scenario) }, reasons = List<Reason>()
   for span in Timeline.of(scenario).spans {
     if span.status is :paused(reason) { reasons.push(reason) }
@@ -291,7 +297,7 @@ test "each pause's reason is true in every second of it" (
   loss: Percent,
   seed: Int,
 ) {
-  _ = checked_reasons(paddies, loss, seed)
+  _ = checked_reasons(paddies, loss, seed, shut_seconds: each(0, 2))
 }
 
 test "those faults bring about every kind of pause" {

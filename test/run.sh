@@ -34,6 +34,17 @@ last=$(grep -o 'paddy [0-9]* waters' made_up | tail -n 1 | cut -d ' ' -f 2)
 settled=$(sed -n '/^Paddy/,/^$/p' made_up | awk -v last="$last" '$1 != last && $6 == "0s"' | wc -l)
 [ "$settled" -eq 99 ]
 
+# With slow gates, a week of heavy faults leaves no account unsettled either, and each paddy's gate
+# takes the whole time to close.
+"$PROGRAM" --paddies 9 --shut-time 4m59s --make-up 10m --for 21d --faults-until 7d \
+  --loss 30 --late 20 --repeat 20 --max-delay 5m --crash-every 2h --max-downtime 2m > slow_gates
+grep -A 1 restarts slow_gates | grep -q 'gate is closing'
+closed=$(tail -n 100 slow_gates | grep -o "4m59s  paddy [0-9]*'s gate is closing" | sort -u | wc -l)
+[ "$closed" -eq 9 ]
+last=$(grep -o 'paddy [0-9]* waters' slow_gates | tail -n 1 | cut -d ' ' -f 2)
+settled=$(sed -n '/^Paddy/,/^$/p' slow_gates | awk -v last="$last" '$1 != last && $6 == "0s"' | wc -l)
+[ "$settled" -eq 8 ]
+
 code=0
 "$PROGRAM" --paddies 0 2> error || code=$?
 [ "$code" = 2 ]
