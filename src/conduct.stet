@@ -45,6 +45,7 @@ pub spec fn Step.is_allowed(self) -> Bool {
   @after.paddy == @before.paddy
     and @after.paddies == @before.paddies
     and @after.ration == @before.ration
+    and @after.shut_seconds == @before.shut_seconds
     and is_well_formed(@after)
     and @keeps_promises()
     and @earns_role()

@@ -73,7 +73,7 @@ pub type Controller {
 // Returns a newly installed controller. The first paddy starts with the token.
 pub fn Controller.new(plan: Plan, paddy: Paddy) -> Controller {
   claim result.paddies == plan.paddies and result.paddy == paddy and is_new(result)
-  claim result.ration == plan.ration(paddy)
+  claim result.ration == plan.ration(paddy) and result.shut_seconds == plan.shut_seconds
 
   memory = Memory { promised: first_token.generation, latest: first_token }
   idle = Controller.restarted(plan, paddy, memory, is_open: false)

@@ -64,6 +64,10 @@ pub type Ring {
   // Each controller goes by its own paddy's ration, even after a crash.
   claim @sluices.size == @plan.paddies
   claim every paddy, sluice in @sluices { sluice.controller.ration == @plan.ration(paddy) }
+  claim every sluice in @sluices { sluice.controller.shut_seconds == @plan.shut_seconds }
+
+  // A shut gate has no closing to its credit.
+  claim every sluice in @sluices { sluice.is_open or sluice.wound == 0 }
 
   // These are why.
   claim every token in @turns {
@@ -176,6 +180,16 @@ pub fn Ring.tick(edit self, paddy: Paddy) -> Message? {
 
   claim result is not some(:approve(_, _, _))
 
+  // However fast the clock runs, a gate isn't shut until its motor has run for the whole time.
+  claim if old @sluices[paddy].is_open and not @sluices[paddy].is_open {
+    old @sluices[paddy].wound >= @plan.shut_seconds
+  }
+
+  claim @sluices[paddy].wound == if @sluices[paddy].is_open { old @sluices[paddy].wound } else { 0 }
+
+  // The token is passed only with a shut gate.
+  claim if result is some(:pass(_)) { not @sluices[paddy].is_open }
+
   if not @sluices[paddy].is_up { return none }
   spec world = world_of(@sluices, @newest, @sent)
 
@@ -220,6 +234,7 @@ pub fn Ring.deliver(edit self, paddy: Paddy, message: Message) -> Message? {
   // A message moves no gate, and changes no turn's length.
   claim @sluices[paddy].is_open == old @sluices[paddy].is_open and @turns == old @turns
   claim @sluices[paddy].allowed() == (old @sluices[paddy]).allowed()
+  claim @sluices[paddy].wound == old @sluices[paddy].wound
 
   // A paddy approves only in its own name, only the proposal that it heard, and with its gate shut.
   claim if result is some(:approve(generation, by, _)) {

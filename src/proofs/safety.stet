@@ -11,18 +11,30 @@ pub proof fn more_flags(fewer: [Bool], more: [Bool]) {
   if fewer.size > 0 { more_flags(fewer[..fewer.size - 1], more[..more.size - 1]) }
 }
 
-// A majority has witnessed a watering controller's token, so no majority can refuse it.
+// A majority has witnessed the token of a controller whose gate is open, though a crash may have
+// made it forget who.
+proof fn open_gate_is_witnessed(world: World, paddy: Int) {
+  require world.accounts_for(paddy),
+    every other, controller in world.controllers { controller.paddy == other }
+  require world.controllers[paddy].has_gate_open()
+  claim is_majority(world.witnesses(world.controllers[paddy].memory.latest))
+
+  if world.controllers[paddy].role is :watering(witnesses, _) {
+    more_flags(witnesses.answered, world.witnesses(world.controllers[paddy].memory.latest))
+  }
+}
+
+// So no majority can refuse that token.
 proof fn only_newest_waters(world: World, paddy: Int) {
   require world.is_safe(), 0 <= paddy < world.controllers.size
-  require world.controllers[paddy].role is :watering(_, _)
+  require world.controllers[paddy].has_gate_open()
   claim world.controllers[paddy].memory.latest == world.newest and world.newest.holder == paddy
   claim not world.is_dead(world.newest)
 
   token = world.controllers[paddy].memory.latest
-  if world.controllers[paddy].role is :watering(witnesses, _) {
-    prove every i in 0..world.controllers.size {
-      not (witnesses.answered[i] and world.refusers(token)[i])
-    }
+  open_gate_is_witnessed(world, paddy)
+  prove every i in 0..world.controllers.size {
+    not (world.witnesses(token)[i] and world.refusers(token)[i])
   }
 }
 
@@ -107,6 +119,9 @@ proof fn new_message_is_true(world: World, next: World, step: Step, message: Mes
 proof fn bystander_is_accounted_for(world: World, next: World, step: Step, paddy: Int) {
   require world.accounts_for(paddy), world.steps_to(next, step), paddy != step.before.paddy
   claim next.accounts_for(paddy)
+
+  token = world.controllers[paddy].memory.latest
+  more_flags(world.witnesses(token), next.witnesses(token))
 }
 
 proof fn actor_is_accounted_for(world: World, next: World, step: Step) {
@@ -114,6 +129,11 @@ proof fn actor_is_accounted_for(world: World, next: World, step: Step) {
   claim next.accounts_for(step.before.paddy)
 
   latest_was_sent(world, next, step)
+  if step.after.role is :recovering {
+    token = step.before.memory.latest
+    open_gate_is_witnessed(world, step.before.paddy)
+    more_flags(world.witnesses(token), next.witnesses(token))
+  }
 }
 
 pub proof fn step_keeps_safety(world: World, next: World, step: Step) {
@@ -151,11 +171,11 @@ proof fn replacement_has_support(world: World, next: World, step: Step, token: T
 pub proof fn safety_means(world: World) {
   require world.is_safe()
   claim every paddy, controller in world.controllers {
-    if controller.role is :watering(_, _) {
+    if controller.has_gate_open() {
       controller.memory.latest == world.newest and world.newest.holder == paddy
     }
   } by {
-    if controller.role is :watering(_, _) { only_newest_waters(world, paddy) }
+    if controller.has_gate_open() { only_newest_waters(world, paddy) }
   }
 
   claim every message in world.sent {
@@ -164,12 +184,12 @@ pub proof fn safety_means(world: World) {
 }
 
 // A new generation takes over only with a majority's support and the one confirmation that matters,
-// and while nobody is watering.
+// and while no gate is open.
 pub proof fn takeover_is_approved(world: World, next: World, step: Step) {
   require world.is_safe(), world.steps_to(next, step)
   claim if next.newest.generation != world.newest.generation {
     is_majority(world.supporters(next.newest.generation))
-      and every controller in world.controllers { controller.role is not :watering(_, _) }
+      and every controller in world.controllers { not controller.has_gate_open() }
   }
 
   claim if next.newest.generation != world.newest.generation {
@@ -181,7 +201,7 @@ pub proof fn takeover_is_approved(world: World, next: World, step: Step) {
   if next.newest.generation == world.newest.generation { return }
   replacement_has_support(world, next, step, next.newest)
   replacement_kills_newest(world, next, step, next.newest)
-  prove every paddy, controller in world.controllers { controller.role is not :watering(_, _) } by {
-    if controller.role is :watering(_, _) { only_newest_waters(world, paddy) }
+  prove every paddy, controller in world.controllers { not controller.has_gate_open() } by {
+    if controller.has_gate_open() { only_newest_waters(world, paddy) }
   }
 }
