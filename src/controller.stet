@@ -67,7 +67,7 @@ pub type Controller {
   pub readonly shut_seconds: Size,
   pub readonly memory: Memory,
   pub readonly role: Role,
-  seconds_in_role: Int = 0,
+  pub readonly seconds_in_role: Int = 0,
 }
 
 // Returns a newly installed controller. The first paddy starts with the token.
@@ -119,6 +119,7 @@ pub fn Controller.receive(edit self, message: Message) -> Message? {
 
   claim result is not some(:pass(_))
   claim @has_gate_open() == (old self).has_gate_open()
+  claim if @has_gate_open() { @seconds_in_role == old @seconds_in_role }
 
   // It takes its own token, unless it has already given that generation up or its gate is open.
   claim if message is :pass(token) and token.holder == @paddy and not @has_gate_open() {

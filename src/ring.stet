@@ -6,6 +6,7 @@ import ./controller { Controller, Plan }
 import ./laps { has_reached, is_further }
 import ./messages { Message, Paddy, Token, first_token }
 import ./safety { World }
+import ./schedule { has_ticked, shuts_at }
 
 pub data Sluice {
   controller: Controller,
@@ -118,7 +119,8 @@ pub spec fn only_acted(before: [Sluice], after: [Sluice], paddy: Int) -> Bool {
 }
 
 pub fn Ring.new(plan: Plan) -> Ring {
-  claim identical(result.plan, plan) and every sluice in result.sluices { sluice.meter == 0 }
+  claim identical(result.plan, plan)
+    and every sluice in result.sluices { sluice.meter == 0 and not sluice.is_open }
 
   sluices =
     List.filled_by(plan.paddies, paddy => Sluice { controller: Controller.new(plan, paddy) })
@@ -186,6 +188,7 @@ pub fn Ring.tick(edit self, paddy: Paddy) -> Message? {
   }
 
   claim @sluices[paddy].wound == if @sluices[paddy].is_open { old @sluices[paddy].wound } else { 0 }
+  claim has_ticked(old @sluices[paddy], @sluices[paddy])
 
   // The token is passed only with a shut gate.
   claim if result is some(:pass(_)) { not @sluices[paddy].is_open }
@@ -235,6 +238,7 @@ pub fn Ring.deliver(edit self, paddy: Paddy, message: Message) -> Message? {
   claim @sluices[paddy].is_open == old @sluices[paddy].is_open and @turns == old @turns
   claim @sluices[paddy].allowed() == (old @sluices[paddy]).allowed()
   claim @sluices[paddy].wound == old @sluices[paddy].wound
+  claim shuts_at(@sluices[paddy]) == shuts_at(old @sluices[paddy])
 
   // A paddy approves only in its own name, only the proposal that it heard, and with its gate shut.
   claim if result is some(:approve(generation, by, _)) {

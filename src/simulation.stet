@@ -4,6 +4,7 @@ import ./messages { Generation, Message, Paddy, Token }
 import ./network { Network }
 import ./ring { Ring }
 import ./scenario { Scenario }
+import ./schedule { has_ticked, is_on_time, is_ready_to_tick, keeps_schedule }
 
 pub type Event =
   | crashed(Paddy)
@@ -25,6 +26,7 @@ pub type Simulation {
   claim every message: Message {
     if @network.carries(message) { @ring.sent.has(message) }
   }
+  claim @ring.sluices.size == @scenario.plan.paddies
 
 pub fn Simulation.new(take scenario: Scenario) -> Simulation {
   Simulation {
@@ -59,6 +61,7 @@ pub spec fn has_same_meters(ring: Ring, earlier: Ring) -> Bool {
 
 // Simulates one second, and returns what happened in it.
 pub fn Simulation.step(edit self) -> List<Event> {
+  proved require every sluice in @ring.sluices { is_on_time(sluice) }
   claim confirmations_are_real(result, @ring)
 
   // If the second ends with a replacement in force, that's among its events.
@@ -70,23 +73,46 @@ pub fn Simulation.step(edit self) -> List<Event> {
     @ring.sluices[paddy].meter == sluice.meter + if @ring.sluices[paddy].is_open { 1 } else { 0 }
   }
 
+  // A turn that no crash interrupts draws exactly what it's allowed, closing included.
+  claim every paddy, sluice in old @ring.sluices {
+    keeps_schedule(sluice, @ring.sluices[paddy]) and is_on_time(@ring.sluices[paddy])
+  }
+
   var events = List<Event>()
   if @scenario.faults.until == @now { events.push(:faults_ended) }
   for paddy in 0..@scenario.plan.paddies {
     invariant has_same_meters(@ring, old @ring)
+    invariant every other, was in old @ring.sluices {
+      if other < paddy {
+        is_ready_to_tick(was, @ring.sluices[other])
+      } else {
+        @ring.sluices[other] == was
+      }
+    }
 
     if @crash_or_restart(paddy) is some(event) { events.push(event) }
     if @link_change(paddy) is some(event) { events.push(event) }
   }
 
   for packet in @network.take_arrivals(@now) {
+    invariant has_same_meters(@ring, old @ring)
+    invariant every paddy, was in old @ring.sluices { is_ready_to_tick(was, @ring.sluices[paddy]) }
+
     if @ring.deliver(packet.to, packet.message) is some(answer) {
       @network.send(@scenario, @now, packet.to, answer)
     }
   }
 
+  spec ready = @ring.sluices
   for paddy in 0..@scenario.plan.paddies {
     invariant confirmations_are_real(events, @ring)
+    invariant @ring.sluices.size == ready.size and every other, was in ready {
+      if other < paddy {
+        has_ticked(was, @ring.sluices[other])
+      } else {
+        @ring.sluices[other] == was
+      }
+    }
 
     if @tick(paddy) is some(event) { events.push(event) }
   }

@@ -1,6 +1,7 @@
 // Runs a scenario, and records what happened in every second of it.
 import ./network { Traffic }
 import ./scenario { Scenario }
+import ./schedule { is_on_time }
 import ./simulation { Event, Simulation }
 import ./status { Status, status_of }
 
@@ -22,6 +23,8 @@ pub fn Timeline.of(scenario: Scenario) -> Timeline {
   var simulation = Simulation.new(scenario), token_made_at = 0
   var spans = List<Span>(), events = List<(Int, Event)>()
   for now in 0..scenario.seconds {
+    invariant every sluice in simulation.ring.sluices { is_on_time(sluice) }
+
     token = simulation.ring.newest
     for event in simulation.step() { events.push((now, event)) }
     if simulation.ring.newest != token { token_made_at = now }
