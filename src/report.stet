@@ -4,7 +4,7 @@ import ./controller { Plan }
 import ./messages { Paddy }
 import ./simulation { Event }
 import ./status { Reason, Status }
-import ./timeline { Timeline }
+import ./timeline { Span, Timeline, seconds_drawn }
 
 pub fn report(plan: Plan, timeline: Timeline) -> Text {
   [history(plan, timeline), totals_by_paddy(plan, timeline), summary(timeline)].join("\n")
@@ -35,9 +35,14 @@ data Totals {
   longest_dry: Int = 0,  // That's before `shut_at`.
 }
 
-fn totals_by_paddy(plan: Plan, timeline: Timeline) -> Text {
-  var all_totals = List.filled(plan.paddies, Totals {})
-  for span in timeline.spans {
+fn add_up(paddies: Size, spans: [Span]) -> List<Totals> {
+  claim result.size == paddies
+  claim every paddy, totals in result { totals.drew == seconds_drawn(spans, paddy) }
+
+  var all_totals = List.filled(paddies, Totals {})
+  for at, span in spans {
+    invariant every paddy, totals in all_totals { totals.drew == seconds_drawn(spans[..at], paddy) }
+
     :watering(paddy, _, _) | :closing(paddy) | :left_open(paddy) = span.status else continue
     seconds = span.end - span.start
     edit totals = all_totals[paddy]
@@ -48,13 +53,17 @@ fn totals_by_paddy(plan: Plan, timeline: Timeline) -> Text {
     totals.shut_at = span.end
   }
 
+  all_totals
+}
+
+fn totals_by_paddy(plan: Plan, timeline: Timeline) -> Text {
   shows_shares = not plan.shares.is_empty() or plan.make_up is not none
   end = timeline.spans.last()?.end else 0
   last_turn = timeline.spans.last_where(span => span.status is :watering(_, _, _))?.status
 
   var rows: List<List<Text>> = [["Paddy", "Turns", "Drew for", "Of that, left open"]]
   if shows_shares { rows[0].append(["Share", "Owed", "Longest dry"]) }
-  for paddy, totals in all_totals {
+  for paddy, totals in add_up(plan.paddies, timeline.spans) {
     var row: List<Text> = [
       "{paddy + 1}",
       "{totals.turns}",

@@ -8,7 +8,12 @@ import ./status { Status, status_of }
 // A stretch of time in which the status stayed the same. `end` isn't part of it.
 pub data Span { start: Int, end: Int, status: Status }
 
-pub data Timeline { spans: List<Span>, events: List<(Int, Event)>, traffic: Traffic }
+pub data Timeline {
+  spans: List<Span>,
+  events: List<(Int, Event)>,
+  traffic: Traffic,
+  meters: ProofOnly<List<Int>> = proof_only([]),  // What each gate's meter reads at the end.
+}
 
 // The spans follow each other from 0 to `end`, with no gap and no overlap, and none is empty.
 pub spec fn covers_every_second(spans: [Span], end: Int) -> Bool {
@@ -17,13 +22,33 @@ pub spec fn covers_every_second(spans: [Span], end: Int) -> Bool {
   }
 }
 
+// How long the spans say that this paddy was watering, closing or left open.
+pub spec fn seconds_drawn(spans: [Span], paddy: Int) -> Int {
+  spans.sum(span => {
+    if span.status is :watering(drawing, _, _) | :closing(drawing) | :left_open(drawing)
+        and drawing == paddy {
+      span.end - span.start
+    } else {
+      0
+    }
+  })
+}
+
 pub fn Timeline.of(scenario: Scenario) -> Timeline {
   claim covers_every_second(result.spans, scenario.seconds)
+
+  // Each second that a gate is open, closing or not, is put down once to its paddy.
+  claim result.meters.size == scenario.plan.paddies
+  claim every paddy, meter in result.meters { seconds_drawn(result.spans, paddy) == meter }
 
   var simulation = Simulation.new(scenario), token_made_at = 0
   var spans = List<Span>(), events = List<(Int, Event)>()
   for now in 0..scenario.seconds {
     invariant every sluice in simulation.ring.sluices { is_on_time(sluice) }
+    invariant simulation.ring.sluices.size == scenario.plan.paddies
+    invariant every paddy, sluice in simulation.ring.sluices {
+      seconds_drawn(spans, paddy) == sluice.meter
+    }
 
     token = simulation.ring.newest
     for event in simulation.step() { events.push((now, event)) }
@@ -37,5 +62,10 @@ pub fn Timeline.of(scenario: Scenario) -> Timeline {
     }
   }
 
-  Timeline { spans, events, traffic: simulation.network.traffic }
+  Timeline {
+    spans,
+    events,
+    traffic: simulation.network.traffic,
+    meters: proof_only(simulation.ring.sluices.map(sluice => sluice.meter)),
+  }
 }
