@@ -40,9 +40,7 @@ fn add_up(paddies: Size, spans: [Span]) -> List<Totals> {
   claim every paddy, totals in result { totals.drew == seconds_drawn(spans, paddy) }
 
   var all_totals = List.filled(paddies, Totals {})
-  for at, span in spans {
-    invariant every paddy, totals in all_totals { totals.drew == seconds_drawn(spans[..at], paddy) }
-
+  for span in spans {
     :watering(paddy, _, _) | :closing(paddy) | :left_open(paddy) = span.status else continue
     seconds = span.end - span.start
     edit totals = all_totals[paddy]

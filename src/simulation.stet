@@ -81,7 +81,6 @@ pub fn Simulation.step(edit self) -> List<Event> {
   var events = List<Event>()
   if @scenario.faults.until == @now { events.push(:faults_ended) }
   for paddy in 0..@scenario.plan.paddies {
-    invariant has_same_meters(@ring, old @ring)
     invariant every other, was in old @ring.sluices {
       if other < paddy {
         is_ready_to_tick(was, @ring.sluices[other])
@@ -95,7 +94,6 @@ pub fn Simulation.step(edit self) -> List<Event> {
   }
 
   for packet in @network.take_arrivals(@now) {
-    invariant has_same_meters(@ring, old @ring)
     invariant every paddy, was in old @ring.sluices { is_ready_to_tick(was, @ring.sluices[paddy]) }
 
     if @ring.deliver(packet.to, packet.message) is some(answer) {

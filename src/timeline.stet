@@ -44,6 +44,7 @@ pub fn Timeline.of(scenario: Scenario) -> Timeline {
   var simulation = Simulation.new(scenario), token_made_at = 0
   var spans = List<Span>(), events = List<(Int, Event)>()
   for now in 0..scenario.seconds {
+    // Each second leaves the gates on time for the next, and the spans level with the meters.
     invariant every sluice in simulation.ring.sluices { is_on_time(sluice) }
     invariant simulation.ring.sluices.size == scenario.plan.paddies
     invariant every paddy, sluice in simulation.ring.sluices {

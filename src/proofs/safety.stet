@@ -33,6 +33,8 @@ proof fn only_newest_waters(world: World, paddy: Int) {
 
   token = world.controllers[paddy].memory.latest
   open_gate_is_witnessed(world, paddy)
+
+  // Two majorities overlap, but nobody is both a witness and a refuser.
   prove every i in 0..world.controllers.size {
     not (world.witnesses(token)[i] and world.refusers(token)[i])
   }
