@@ -51,7 +51,22 @@ three columns to the table. Here paddy 2 gets two seconds of its first turn:
         2      2     16m2s                  1s    10m  3m58s       15m40s
         3      2       10m                  0s     5m     0s        26m9s
 
-NOTES.md has the exact rules for laps, for a turn's length and for those columns.
+`--shut-time TIME` makes every gate take that long to close, as the last part of its turn. The paddy
+draws all through it. TIME has to be less than half of every paddy's share. Here a crash stops the
+motor partway, and the closing starts over:
+
+    $ tmp/main --paddies 3 --for 15m --shut-time 10s --crash 1@9m58s+8s
+    ...
+    0:00:02   9m50s  paddy 1 waters
+    0:09:52      6s  paddy 1's gate is closing
+    0:09:58          * paddy 1 crashes
+    0:09:58      8s  paddy 1 keeps drawing: its gate was left open, so the others wait
+    0:10:06          * paddy 1 restarts
+    0:10:06     10s  paddy 1's gate is closing
+    0:10:16     14s  pause: paddy 1 lost the token when it crashed
+    ...
+
+NOTES.md has the exact rules for laps, for a turn's length, for closing and for those columns.
 
 There are no faults unless you ask for them, and the same options give the same run. `--help` lists
 them all. A bad option exits with 2.
@@ -60,7 +75,8 @@ them all. A bad option exits with 2.
 
 1. **Announce, then open.** The token's holder announces its turn, and opens its gate once a majority
    has saved that turn and said so. It goes on announcing while it waters.
-2. **Shut, then pass.** The token goes to the next paddy that answered during the turn.
+2. **Shut, then pass.** The holder starts closing in time for its gate to be seated as the turn ends.
+   Once it is, the token goes to the next paddy that answered during the turn.
 3. **Propose after silence.** After 30 seconds with no news, plus 3 for each place that it comes
    after the last holder, a controller proposes a new token.
 4. **Approve with a shut gate.** Whoever approves gives up the old token for good, and reports the
@@ -68,8 +84,9 @@ them all. A bad option exits with 2.
 5. **Replace only when it's confirmed.** The proposer needs a majority, and the approval of the
    latest reported turn's holder. That's the only gate that could be open or still open, since any
    later turn can no longer get a majority. It waits for that answer however long it takes.
-6. **Restart shut.** Across a crash, a controller remembers only the latest turn and the latest
-   proposal that it agreed to. It restarts with no token, and shuts its gate.
+6. **Restart, then shut.** Across a crash, a controller remembers only the latest turn and the latest
+   proposal that it agreed to. It restarts with no token. If its gate is open, it closes it, and
+   sends and answers nothing until the gate is seated.
 7. **Go by the lap and the meter.** The token carries its lap. As the gate opens, the holder works out
    its turn's length from that lap and its own gate's meter, so there's no debt to remember or send.
 
@@ -81,7 +98,9 @@ turn's length is in src/ration.stet.
 These hold for any number of paddies, whatever is lost, delayed, repeated or misdelivered, whoever
 crashes, and however fast each clock runs. They're stated in src/ring.stet.
 
-- Two gates are never open at once.
+- Two gates are never open at once. Here and below, a gate that's closing is open.
+- A gate isn't shut until its motor has run for the whole time, and the token is passed only with a
+  shut gate.
 - A gate is open only for the holder of the newest token, so a replaced token opens nothing.
 - A token opens a gate at most once, and each turn's token is later than all those before it.
 - A replacement takes over only when a majority has approved that very proposal, and every gate is
@@ -90,7 +109,8 @@ crashes, and however fast each clock runs. They're stated in src/ring.stet.
   very proposal, or made it, and its gate was shut when it did. Either it's the old token's holder,
   or the old token can never get the witnesses to open a gate.
 - A crash leaves the gate as it was. Until it restarts, that controller sends nothing and its gate
-  doesn't move. It restarts with its memory, no token and a shut gate.
+  doesn't move. It restarts with its memory and no token. A gate that was left open then has its whole
+  closing ahead of it, and one that was shut stays shut.
 - A paddy has at most one turn in a lap. A token begins the next lap just when its paddy is numbered
   no higher than the one that it follows (src/conduct.stet).
 - What a turn is allowed is fixed when the gate opens. Without `--make-up` it's the paddy's share. With
@@ -101,8 +121,15 @@ crashes, and however fast each clock runs. They're stated in src/ring.stet.
   controller is up or down (src/simulation.stet).
 
 They assume that only messages which were sent can arrive, which is proved of the simulated network.
-They also assume that a gate obeys at once, that saved memory survives a crash, and that a crash
-comes between a controller's steps.
+They also assume that a gate opens at once, that its controller can tell when it's seated, that saved
+memory survives a crash, and that a crash comes between a controller's steps.
+
+These hold in the simulation, where every clock keeps real time, if a gate takes less than half of its
+paddy's share to close (src/schedule.stet).
+
+- A turn that no crash interrupts draws exactly what it's allowed. It begins by watering, and its gate
+  is closing for just the last `--shut-time` of it.
+- The closing after a restart draws exactly `--shut-time`, unless another crash interrupts it.
 
 These are proved of the facts that the report is made from. They stop short of the printed words.
 
@@ -116,9 +143,12 @@ These are proved of the facts that the report is made from. They stop short of t
   controllers exactly when no majority is up. Otherwise it names the newest token's real holder, or
   the best supported proposer that's up and hasn't been overtaken by a token, or says that the token
   was given up and no such proposer is left. A turn's lap and allowed length are its controller's own.
+  A gate is said to be closing exactly when its motor is running.
 - A token is called lost or delayed only if no copy has reached its holder. It's called missed only
   if one has, and each that did found the controller down.
 - The timeline covers every second of the run once, with no gap and no overlap (src/timeline.stet).
+- Every second that a gate is open, closing or not, is counted once for its paddy. The total behind
+  `Drew for` is just what that gate's meter reads (src/timeline.stet and src/report.stet).
 
 ## What's only tested
 
@@ -128,8 +158,9 @@ These are proved of the facts that the report is made from. They stop short of t
   don't say that anyone ever waters.
 - With `--make-up`, once faults clear, every paddy is paid all that it's owed. This is tried on rings of
   up to five after drawn faults, where each lap has to pay all that it may, and on a ring of 100.
-- That a controller which stays up shuts its gate just when the allowed time is over, that each paddy
-  gets the share that was set for it, and that the run starts in lap 1.
+- That each paddy gets the share that was set for it, and that the run starts in lap 1.
+- That too long a `--shut-time` is refused, and that a closing isn't counted as a turn, or as left open,
+  dry or paused. Without the option, the reports are compared with those from before it was added.
 - The words for a turn that's behind or ahead, and the columns `Share`, `Owed` and `Longest dry`. On
   drawn faulty runs, they're compared with books that are kept by watching the gates.
 - The timeouts and the choice of the next paddy are as above.
