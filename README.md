@@ -95,67 +95,75 @@ turn's length is in src/ration.stet.
 
 ## What's proved
 
+The proofs don't say that anyone ever waters, or that a debt is ever paid. That's only tested. In all
+of them, a gate that's closing counts as open.
+
+### The controllers
+
 These hold for any number of paddies, whatever is lost, delayed, repeated or misdelivered, whoever
-crashes, and however fast each clock runs. They're stated in src/ring.stet.
+crashes, and however fast each clock runs (src/ring.stet, src/conduct.stet and src/ration.stet).
 
-- Two gates are never open at once. Here and below, a gate that's closing is open.
-- A gate isn't shut until its motor has run for the whole time, and the token is passed only with a
-  shut gate.
+- Two gates are never open at once.
 - A gate is open only for the holder of the newest token, so a replaced token opens nothing.
-- A token opens a gate at most once, and each turn's token is later than all those before it.
-- A replacement takes over only when a majority has approved that very proposal, and every gate is
-  shut.
-- Silence confirms nothing. The paddy whose confirmation the proposer waited for did approve that
-  very proposal, or made it, and its gate was shut when it did. Either it's the old token's holder,
-  or the old token can never get the witnesses to open a gate.
-- A crash leaves the gate as it was. Until it restarts, that controller sends nothing and its gate
-  doesn't move. It restarts with its memory and no token. A gate that was left open then has its whole
-  closing ahead of it, and one that was shut stays shut.
-- A paddy has at most one turn in a lap. A token begins the next lap just when its paddy is numbered
-  no higher than the one that it follows (src/conduct.stet).
-- What a turn is allowed is fixed when the gate opens. Without `--make-up` it's the paddy's share. With
-  it, it's what the paddy is due less its meter's reading, within the two bounds (src/ration.stet).
-- A turn is allowed more than its share only if that and the meter's reading come to no more than the
-  paddy is due in that lap.
-- A meter starts at zero, and counts just the seconds in which its gate is open, whether its
-  controller is up or down (src/simulation.stet).
+- A token opens a gate at most once, and each turn has a newer token than the turns before it.
+- A gate isn't shut until its motor has run for the whole `--shut-time`, and the token is passed only
+  with a shut gate.
+- A token is replaced only when a majority has approved that very proposal, and every gate is shut.
+- Silence confirms nothing. The paddy that confirms really did approve or make the proposal, with its
+  gate shut. Either it's the old token's holder, or the old token can no longer open a gate.
+- A crash leaves the gate as it was, and the controller does nothing until it restarts, with its memory
+  and no token. An open gate then starts its closing from the beginning, and a shut one stays shut.
+- A paddy has at most one turn in a lap. A new lap begins whenever the token goes back to a
+  lower-numbered paddy, or to the same one.
+- A turn's allowed length is fixed when the gate opens. Without `--make-up` it's the paddy's share.
+- With `--make-up TIME`, it's what the paddy is owed: one share for each lap, this one included, less
+  its meter's reading. But it's at least half a share, and at most a share plus TIME. So a turn is
+  allowed more than a share only as far as the paddy is behind.
 
-They assume that only messages which were sent can arrive, which is proved of the simulated network.
-They also assume that a gate opens at once, that its controller can tell when it's seated, that saved
-memory survives a crash, and that a crash comes between a controller's steps.
+They assume that a gate opens at once, that its controller can tell when it's seated, that saved
+memory survives a crash, and that a crash comes between a controller's steps. They also assume that
+only messages which were sent can arrive, which is proved of the simulated network.
 
-These hold in the simulation, where every clock keeps real time, if a gate takes less than half of its
-paddy's share to close (src/schedule.stet).
+### The water drawn
 
-- A turn that no crash interrupts draws exactly what it's allowed. It begins by watering, and its gate
-  is closing for just the last `--shut-time` of it.
-- The closing after a restart draws exactly `--shut-time`, unless another crash interrupts it.
+These hold in the simulation, where every clock keeps real time (src/simulation.stet and
+src/schedule.stet). The last two need `--shut-time` to be less than half of the paddy's share.
 
-These are proved of the facts that the report is made from. They stop short of the printed words.
+- A meter starts at zero, and counts just the seconds in which its gate is open, even while its
+  controller is down.
+- A turn that no crash interrupts draws exactly what it's allowed. It waters first, and closes for the
+  last `--shut-time`. A crash in the very second that the gate would be shut does interrupt it.
+- The closing after a restart draws for exactly `--shut-time`, unless another crash interrupts it.
 
-- A controller's tick yields a replacement event exactly when it replaces the token, so a slow
-  proposer's token yields none. The event names the real proposer and the gate that confirmed, as
-  above. Its count of approvals is a majority, and no more than really said yes. The replacement
-  that's in force at the end of a second is among that second's events, if it's new
-  (src/simulation.stet).
-- The status that's worked out for a second is true of the ring (src/truth.stet). A paddy is said to
-  draw only if its gate is open, and a pause means that all are shut. A pause is blamed on too few
-  controllers exactly when no majority is up. Otherwise it names the newest token's real holder, or
-  the best supported proposer that's up and hasn't been overtaken by a token, or says that the token
-  was given up and no such proposer is left. A turn's lap and allowed length are its controller's own.
-  A gate is said to be closing exactly when its motor is running.
-- A token is called lost or delayed only if no copy has reached its holder. It's called missed only
-  if one has, and each that did found the controller down.
-- The timeline covers every second of the run once, with no gap and no overlap (src/timeline.stet).
-- Every second that a gate is open, closing or not, is counted once for its paddy. The total behind
-  `Drew for` is just what that gate's meter reads (src/timeline.stet and src/report.stet).
+### The report
+
+These are proved of the facts that the report is made from (src/truth.stet, src/simulation.stet,
+src/timeline.stet and src/report.stet). Putting each under the right time, and into words, is only
+tested.
+
+- Every second of the run is accounted for once, with no gap and no overlap.
+- Every second that a gate is open is counted once for its paddy, so `Drew for` is what its meter reads.
+- A paddy is said to draw only if its gate is open, and a pause means that all gates are shut. A gate is
+  said to be closing exactly when its motor is running. A turn's lap and allowed length are the ones
+  that its controller goes by.
+- A replacement is noted exactly when one happens, with the paddy that really proposed it and the one
+  that really confirmed. Its count of approvals is a majority, and no more than really said yes.
+- A pause is blamed on too few controllers exactly when no majority is up.
+- A pause that's blamed on the token or its holder names the real holder. One that's blamed on a vote
+  names the proposer with the most approvals, of those that are up and haven't been overtaken by a newer
+  token. A proposer's crash is blamed only if no such proposer is left.
+- A token is called lost or delayed only if no copy has reached its holder. It's called missed only if
+  copies did, and all of them came while the controller was down.
+
+It isn't proved that the reason given for a pause is what held the water up. A pause can be blamed on a
+vote, or on a proposer's crash, while the holder is just waiting for late answers and then waters with
+the token that it had (REVIEWS.md).
 
 ## What's only tested
 
 - Once faults clear, every paddy gets its turn again, in order. This is tried on rings of up to seven
   after random faults, after drawn crashes and cuts, and after outages that last a day. That each gets
-  a turn is also tried after hostile schedules with wild clocks, and on rings of 9 and 100. The proofs
-  don't say that anyone ever waters.
+  a turn is also tried after hostile schedules with wild clocks, and on rings of 9 and 100.
 - With `--make-up`, once faults clear, every paddy is paid all that it's owed. This is tried on rings of
   up to five after drawn faults, where each lap has to pay all that it may, and on a ring of 100.
 - That each paddy gets the share that was set for it, and that the run starts in lap 1.
@@ -173,4 +181,5 @@ These are proved of the facts that the report is made from. They stop short of t
 - That each option sets what it names, that messages are lost, delayed and repeated and controllers
   crash as often and for as long as asked, and that the message counts are what happened.
 
-Indexes and arithmetic that aren't proved in range are checked at run time.
+It isn't proved that the program never stops with an error. An index or a sum that isn't proved to be
+in range is checked as it runs, and stops the run if it's out of range.
