@@ -12,6 +12,7 @@ pub data Traffic { sent: Int = 0, lost: Int = 0, delayed: Int = 0, repeated: Int
 pub type Network {
   rng: random.Rng,
   arrivals: Map<Int, List<Packet>> = Map(),  // The key is the time that they arrive.
+  pub readonly is_cut_off: List<Bool>,       // There's a flag for each paddy.
   pub readonly traffic: Traffic = Traffic {},
 }
 
@@ -21,10 +22,14 @@ pub spec fn Network.carries(self, message: Message) -> Bool {
   }
 }
 
-pub fn Network.new(take rng: random.Rng) -> Network {
+pub fn Network.new(paddies: Size, take rng: random.Rng) -> Network {
   claim every message: Message { not result.carries(message) }
 
-  Network { rng }
+  Network { rng, is_cut_off: List.filled(paddies, false) }
+}
+
+pub fn Network.set_cut_off(edit self, paddy: Paddy, is_cut_off: Bool) {
+  @is_cut_off[paddy] = is_cut_off
 }
 
 // Sends a message to its recipient, or else to everyone but the sender.
@@ -51,7 +56,7 @@ fn Network.send_packet(edit self, scenario: Scenario, now: Int, sender: Paddy, p
   }
 
   faults = scenario.faults_at(now)
-  is_cut = scenario.is_cut_off(sender, now) or scenario.is_cut_off(packet.to, now)
+  is_cut = @is_cut_off[sender] or @is_cut_off[packet.to]
   @traffic.sent += 1
   if is_cut or @strikes(faults.loss) {
     @traffic.lost += 1

@@ -1,14 +1,18 @@
 import ./controller { Plan }
 import ./messages { Token, first_token }
+import ./outages { Outages }
 import ./scenario { Faults, Outage }
 
 const calm = Scenario { plan: Plan { paddies: 4, turn_seconds: 1 }, seconds: 1 }
 
 // Has the second paddy send one message, and returns when and where it arrives.
 fn arrivals_of(message: Message, scenario: Scenario, seed: Int = 1) -> List<(Int, Int)> {
-  var network = Network.new(random.new(seed)), arrivals = List<(Int, Int)>()
-  network.send(scenario, 0, 1, message)
+  var network = Network.new(4, random.new(seed)), arrivals = List<(Int, Int)>()
+  var cuts = Outages.new(4, scenario.cuts)
   for now in 0..200 {
+    cuts.advance_to(now)
+    for paddy in 0..4 { network.set_cut_off(paddy, cuts.is_out(paddy)) }
+    if now == 0 { network.send(scenario, now, 1, message) }
     for packet in network.take_arrivals(now) {
       expect packet.message == message
       arrivals.push((now, packet.to))
@@ -57,7 +61,7 @@ test "a cut loses what's sent during it, but not what was already on its way" {
 // Sends that many different messages at once. Returns the times that each arrives, and the counts.
 fn burst(messages: Size, faults: Faults, seed: Int) -> (List<List<Int>>, Traffic) {
   scenario = Scenario { ..calm, faults }
-  var network = Network.new(random.new(seed)), times = List.filled(messages, List<Int>())
+  var network = Network.new(4, random.new(seed)), times = List.filled(messages, List<Int>())
   for turn in 0..messages {
     network.send(scenario, 0, 1, :pass(Token { ..first_token, turn }))
   }

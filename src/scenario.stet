@@ -18,10 +18,6 @@ pub data Faults {
 // A stretch of time in which one paddy's controller is out of action. `end` isn't part of it.
 pub data Outage { paddy: Paddy, start: Int, end: Int }
 
-pub fn Outage.covers(self, paddy: Paddy, now: Int) -> Bool {
-  paddy == @paddy and @start <= now < @end
-}
-
 pub data Scenario {
   plan: Plan,
   seconds: Positive,
@@ -33,8 +29,4 @@ pub data Scenario {
 
 pub fn Scenario.faults_at(self, now: Int) -> Faults {
   if @faults.until is some(end) and now >= end { Faults {} } else { @faults }
-}
-
-pub fn Scenario.is_cut_off(self, paddy: Paddy, now: Int) -> Bool {
-  @cuts.any(cut => cut.covers(paddy, now))
 }

@@ -2,6 +2,7 @@
 import random
 import ./messages { Generation, Message, Paddy, Token }
 import ./network { Network }
+import ./outages { Outages }
 import ./ring { Ring }
 import ./scenario { Scenario }
 import ./schedule { has_ticked, is_on_time, is_ready_to_tick, keeps_schedule }
@@ -18,6 +19,8 @@ pub type Simulation {
   scenario: Scenario,
   pub readonly ring: Ring,
   pub readonly network: Network,
+  scripted_crashes: Outages,
+  scripted_cuts: Outages,
   crash_rng: random.Rng,
   down_until: List<Int>,  // When each controller's latest random crash ends.
   pub readonly now: Int = 0,
@@ -32,8 +35,10 @@ pub fn Simulation.new(take scenario: Scenario) -> Simulation {
   Simulation {
     ring: Ring.new(scenario.plan),
     // With a stream each, a change to the network's faults leaves the crashes as they were.
-    network: Network.new(random.stream(scenario.seed, 0)),
+    network: Network.new(scenario.plan.paddies, random.stream(scenario.seed, 0)),
     crash_rng: random.stream(scenario.seed, 1),
+    scripted_crashes: Outages.new(scenario.plan.paddies, scenario.crashes),
+    scripted_cuts: Outages.new(scenario.plan.paddies, scenario.cuts),
     down_until: List.filled(scenario.plan.paddies, 0),
     scenario,
   }
@@ -80,6 +85,8 @@ pub fn Simulation.step(edit self) -> List<Event> {
 
   var events = List<Event>()
   if @scenario.faults.until == @now { events.push(:faults_ended) }
+  @scripted_crashes.advance_to(@now)
+  @scripted_cuts.advance_to(@now)
   for paddy in 0..@scenario.plan.paddies {
     invariant every other, was in old @ring.sluices {
       if other < paddy {
@@ -90,7 +97,7 @@ pub fn Simulation.step(edit self) -> List<Event> {
     }
 
     if @crash_or_restart(paddy) is some(event) { events.push(event) }
-    if @link_change(paddy) is some(event) { events.push(event) }
+    if @cut_or_reconnect(paddy) is some(event) { events.push(event) }
   }
 
   for packet in @network.take_arrivals(@now) {
@@ -127,8 +134,7 @@ fn Simulation.crash_or_restart(edit self, paddy: Paddy) -> Event? {
     @down_until[paddy] = @now + @crash_rng.between(1, faults.max_downtime)
   }
 
-  is_due_down =
-    @now < @down_until[paddy] or @scenario.crashes.any(crash => crash.covers(paddy, @now))
+  is_due_down = @now < @down_until[paddy] or @scripted_crashes.is_out(paddy)
   if is_up and is_due_down {
     @ring.crash(paddy)
     :crashed(paddy)
@@ -140,12 +146,11 @@ fn Simulation.crash_or_restart(edit self, paddy: Paddy) -> Event? {
   }
 }
 
-fn Simulation.link_change(self, paddy: Paddy) -> Event? {
-  match (@scenario.is_cut_off(paddy, @now - 1), @scenario.is_cut_off(paddy, @now)) {
-    (false, true) => :cut_off(paddy)
-    (true, false) => :reconnected(paddy)
-    else => none
-  }
+fn Simulation.cut_or_reconnect(edit self, paddy: Paddy) -> Event? {
+  is_due_cut = @scripted_cuts.is_out(paddy)
+  if is_due_cut == @network.is_cut_off[paddy] { return none }
+  @network.set_cut_off(paddy, is_due_cut)
+  if is_due_cut { :cut_off(paddy) } else { :reconnected(paddy) }
 }
 
 fn Simulation.tick(edit self, paddy: Paddy) -> Event? {
