@@ -626,3 +626,109 @@ test "even the shortest turn waters before it closes" with scenarios {
     }
   })
 }
+
+test "a paddy whose token is replaced just as it arrives keeps its turn" with scenarios {
+  with_tool(() => {
+    result = run_command("--for 25m --make-up 10m --cut 3@9m+1m")
+    expect result == CommandResult {
+      stdout: """
+           Time  Length  What happened
+        0:00:00      2s  pause: handing over to paddy 1
+        0:00:02     10m  paddy 1 waters
+        0:09:00          * paddy 3 is cut off from the network
+        0:10:00          * paddy 3 is reconnected
+        0:10:02      2s  pause: handing over to paddy 2
+        0:10:04      1s  pause: paddy 3 is collecting approvals for a new token
+        0:10:05          * paddy 3 replaces the token: 5 approved, and paddy 2 confirmed its gate shut
+        0:10:05      3s  pause: handing over to paddy 2
+        0:10:08     10m  paddy 2 waters
+        0:20:08      3s  pause: handing over to paddy 3
+        0:20:11   4m49s  paddy 3 waters
+
+        Paddy  Turns  Drew for  Of that, left open  Share   Owed  Longest dry
+            1      1       10m                  0s    10m     0s       14m58s
+            2      1       10m                  0s    10m     0s        10m8s
+            3      1     4m49s                  0s    10m  5m11s       20m11s
+            4      0        0s                  0s    10m     0s          25m
+            5      0        0s                  0s    10m     0s          25m
+
+        Paused for: 11s
+        Tokens replaced: 1
+        Messages: 2414 sent, 36 lost, 0 delayed, 0 repeated
+
+        """,
+    }
+  })
+}
+
+test "a paddy that's cut off before it can open its gate keeps its turn" with scenarios {
+  with_tool(() => {
+    result = run_command("--for 35m --make-up 10m --shut-time 20s --cut 2@10m4s+10m")
+    expect result == CommandResult {
+      stdout: """
+           Time  Length  What happened
+        0:00:00      2s  pause: handing over to paddy 1
+        0:00:02   9m40s  paddy 1 waters
+        0:09:42     20s  paddy 1's gate is closing
+        0:10:02      3s  pause: handing over to paddy 2
+        0:10:04          * paddy 2 is cut off from the network
+        0:10:05     32s  pause: paddy 2 has the token, but hasn't heard from a majority
+        0:10:37      1s  pause: paddy 3 is collecting approvals for a new token
+        0:10:38   9m30s  pause: paddy 3 has a majority, but paddy 2 hasn't confirmed that its gate is shut
+        0:20:04          * paddy 2 is reconnected
+        0:20:08          * paddy 3 replaces the token: 5 approved, and paddy 2 confirmed its gate shut
+        0:20:08      3s  pause: handing over to paddy 2
+        0:20:11   9m40s  paddy 2 waters
+        0:29:51     20s  paddy 2's gate is closing
+        0:30:11      3s  pause: handing over to paddy 3
+        0:30:14   4m46s  paddy 3 waters
+
+        Paddy  Turns  Drew for  Of that, left open  Share   Owed  Longest dry
+            1      1       10m                  0s    10m     0s       24m58s
+            2      1       10m                  0s    10m     0s       20m11s
+            3      1     4m46s                  0s    10m  5m14s       30m14s
+            4      0        0s                  0s    10m     0s          35m
+            5      0        0s                  0s    10m     0s          35m
+
+        Paused for: 10m14s
+        Tokens replaced: 1
+        Messages: 3677 sent, 598 lost, 0 delayed, 0 repeated
+
+        """,
+    }
+  })
+}
+
+test "a paddy that crashes after taking the token waits for the next lap" with scenarios {
+  with_tool(() => {
+    result = run_command("--paddies 3 --for 25m --make-up 10m --crash 2@10m4s+5s")
+    expect result == CommandResult {
+      stdout: """
+           Time  Length  What happened
+        0:00:00      2s  pause: handing over to paddy 1
+        0:00:02     10m  paddy 1 waters
+        0:10:02      2s  pause: handing over to paddy 2
+        0:10:04          * paddy 2 crashes
+        0:10:04      5s  pause: the token went to paddy 2, whose controller is down
+        0:10:09          * paddy 2 restarts
+        0:10:09     27s  pause: paddy 2 lost the token when it crashed
+        0:10:36      2s  pause: paddy 3 is collecting approvals for a new token
+        0:10:38          * paddy 3 replaces the token: 3 approved, and paddy 2 confirmed its gate shut
+        0:10:38      3s  pause: handing over to paddy 3
+        0:10:41     10m  paddy 3 waters
+        0:20:41      3s  pause: handing over to paddy 1
+        0:20:44   4m16s  paddy 1 waters
+
+        Paddy  Turns  Drew for  Of that, left open  Share   Owed  Longest dry
+            1      2    14m16s                  0s    10m  5m44s       10m42s
+            2      0        0s                  0s    10m    10m          25m
+            3      1       10m                  0s    10m     0s       10m41s
+
+        Paused for: 44s
+        Tokens replaced: 1
+        Messages: 1176 sent, 0 lost, 0 delayed, 0 repeated
+
+        """,
+    }
+  })
+}
