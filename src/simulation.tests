@@ -273,3 +273,95 @@ test "each crash and cut is an event, whatever else happens in that second" (
       == edges_of(cuts, paddy)
   }
 }
+
+// Counts the places around the ring from the start of the run.
+fn place_of(token: Token, paddies: Int) -> Int { (token.lap - 1) * paddies + token.holder }
+
+// `was_bound` says that it had agreed to a proposal that was later than a token made in that pause.
+data Skip { paddy: Paddy, was_bound: Bool }
+
+// Returns the paddies that were passed over between one opening of a gate and the next.
+fn skips_in(scenario: Scenario, seconds: Int) -> List<Skip> {
+  paddies = scenario.plan.paddies
+  var simulation = Simulation.new(scenario), skips = List<Skip>()
+  var next_place = 0, bound = Set<Paddy>()
+  for _ in 0..seconds {
+    earlier = simulation.ring.newest
+    _ = simulation.step()
+    token = simulation.ring.newest
+    for paddy, sluice in simulation.ring.sluices {
+      if token != earlier and sluice.controller.memory.promised > token.generation {
+        bound.add(paddy)
+      }
+    }
+
+    if simulation.ring.drawing() is none { continue }
+    for place in next_place..place_of(token, paddies) {
+      skips.push(Skip { paddy: place % paddies, was_bound: bound.has(place % paddies) })
+    }
+
+    next_place = place_of(token, paddies) + 1
+    bound.clear()
+  }
+
+  skips
+}
+
+// The exception is the open question in NOTES.md.
+test "a paddy with no outage isn't skipped, unless most have one and miss a proposal that it heard" (
+  paddies: FewPaddies,
+  turn_seconds: Short,
+  crashes: Drawn,
+  cuts: Drawn,
+) {
+  for faulty in 1..paddies {
+    scenario = Scenario {
+      ..calm,
+      plan: Plan { paddies, turn_seconds },
+      crashes: outages_of(crashes, faulty),
+      cuts: outages_of(cuts, faulty),
+    }
+
+    for skip in skips_in(scenario, 500) {
+      expect skip.paddy < faulty or (2 * faulty > paddies and skip.was_bound)
+    }
+  }
+}
+
+test "a cut that recurs in every lap costs the other paddies no turn" {
+  lap_seconds = 5 * 23
+  for offset in 0..lap_seconds {
+    cuts = List.filled_by(20, lap => {
+      Outage { paddy: 2, start: offset + lap * lap_seconds, end: offset + lap * lap_seconds + 60 }
+    })
+
+    expect skips_in(Scenario { ..calm, cuts }, 20 * lap_seconds).all(skip => skip.paddy == 2)
+  }
+}
+
+test "a holder that confirms before it has opened or crashed keeps its turn, whatever the faults" (
+  paddies: FewPaddies,
+  loss: Percent,
+  seed: Int,
+) {
+  faults = Faults { loss, repeat: 10, late: 40, crash_every: 300, max_downtime: 30 }
+  var simulation =
+    Simulation.new(Scenario { ..calm, plan: Plan { paddies, turn_seconds: 5 }, seed, faults })
+  var spent = Set<Token>()  // Their holders opened a gate for them, or crashed after taking them.
+  for _ in 0..2000 {
+    replaced = simulation.ring.newest
+    had_taken = simulation.ring.sluices[replaced.holder].controller.memory.latest == replaced
+    events = simulation.step()
+    for paddy, sluice in simulation.ring.sluices {
+      latest = sluice.controller.memory.latest
+      if latest.holder == paddy and (sluice.is_open or not sluice.is_up) { spent.add(latest) }
+    }
+
+    for event in events {
+      :replaced(token, _, confirmed) = event else continue
+      if confirmed == replaced.holder and had_taken and not spent.has(replaced) {
+        expect token.holder == replaced.holder and token.lap == replaced.lap
+      }
+    }
+  }
+}
