@@ -1,7 +1,17 @@
 # Notes
 
 ## Open questions
-None.
+**May controllers send a new kind of message, so that a healthy paddy is never skipped?** With only
+`--crash` and `--cut` for faults, a paddy that's never down or cut off is meant never to be skipped.
+It still can be if more than half of the paddies have outages. Here paddy 2 loses its first turn:
+
+    --turn 100s --for 6m --cut 5@0s+86s --cut 5@87s+76s --cut 4@56s+34s --cut 3@27s+60s
+
+Paddy 2 alone approves paddy 5's proposal, and from then on answers no earlier proposal or token. The
+others missed that proposal and make a majority by themselves. To them, paddy 2 is as silent as one
+that's down, so a replacement or an ordinary handover passes it over. To stop that, it would have to
+answer "I'm here, but I refuse", and they'd have to wait for it. That changes other replacements, the
+message counts and the runs that seeds give, which are all to stay as they are. So it isn't done.
 
 ## Rules that must always hold
 1. Two paddies never draw at once.
@@ -18,6 +28,8 @@ None.
 9. With `--make-up`, once faults clear, every paddy is paid all that it's owed.
 10. Every second that a gate is closing is counted once, as drawn by its paddy.
 11. A turn that no crash interrupts draws exactly what it's allowed, closing included.
+12. With only `--crash` and `--cut` for faults, a paddy that's never down or cut off is never skipped.
+    The open question above has the one known exception.
 
 ## Other rules
 - Time passes in whole seconds. A message takes one, so an ordinary handover pauses for three.
@@ -30,8 +42,11 @@ None.
 - The number of paddies has no limit but memory. A run that doesn't fit stops with exit code 102,
   unless the system kills it first.
 - A paddy that's skipped, or whose turn a fault cuts short, waits for the next lap.
-- A replacement goes to the next paddy after the latest known turn that approved. The proposer gives
-  the one that's next in line 15 seconds from the proposal to answer.
+- If the latest known turn's holder confirms without having opened its gate for that token, or crashed
+  since it took it, the replacement goes to that holder at once, in the same lap. That holds however
+  often it recurs. Paddy 1 takes the first token as the run starts.
+- Any other replacement goes to the next paddy after the latest known turn that approved. The proposer
+  gives the one that's next in line 15 seconds from the proposal to answer.
 - A slow proposer may make a token after a later proposal has already won. That token replaces
   nothing and opens nothing, and isn't reported.
 - A proposal counts as its proposer's own approval, so a proposer may be the gate that confirmed.
@@ -50,7 +65,7 @@ None.
   allowed its share.
 - The run starts in lap 1. A token begins the next lap when its paddy is numbered no higher than the
   paddy whose turn it follows. For a replacement that's the latest known turn, even if it was only
-  announced.
+  announced. An unused turn that's given again stays in its lap.
 - In lap L a paddy is due L shares in all, even if it was skipped, down or cut off for whole laps.
 - Each gate's meter counts every second that it's open, even while its controller is down. Only that
   controller can read it.

@@ -12,6 +12,8 @@ pub spec fn is_holding(controller: Controller) -> Bool {
 
 pub spec fn is_well_formed(controller: Controller) -> Bool {
   memory = controller.memory
+  could_open = memory.latest.holder == controller.paddy and not controller.has_gate_open()
+  if controller.has_unused_turn and not could_open { return false }
   memory.latest.generation <= memory.promised and match controller.role {
     :waiting | :passing(_) => true
     :recovering =>
@@ -48,6 +50,7 @@ pub spec fn Step.is_allowed(self) -> Bool {
     and @after.shut_seconds == @before.shut_seconds
     and is_well_formed(@after)
     and @keeps_promises()
+    and @earns_unused_turn()
     and @earns_role()
     and @tells_truth()
 }
@@ -60,6 +63,13 @@ pub spec fn Step.keeps_promises(self) -> Bool {
     and now.latest > was.latest
     and now.latest.generation >= was.promised
   now.promised >= was.promised and (now.latest == was.latest or is_adopted)
+}
+
+// Only a token that's new to it gives a controller an unused turn.
+pub spec fn Step.earns_unused_turn(self) -> Bool {
+  not @after.has_unused_turn
+    or @before.has_unused_turn
+    or @after.memory.latest != @before.memory.latest
 }
 
 pub spec fn Step.earns_role(self) -> Bool {
@@ -86,17 +96,24 @@ pub spec fn Step.earns_witnesses(self, witnesses: Roll) -> Bool {
   }
 }
 
-// Likewise for a proposal and its approvals. The poll keeps the latest token that they report.
+// Likewise for a proposal and its approvals. The poll keeps the latest token that they report, and
+// takes it for unused only if it was reported so.
 pub spec fn Step.earns_poll(self, poll: Poll) -> Bool {
   if @after.memory.promised != @before.memory.promised {
-    return is_alone(poll.approvals, @after) and poll.latest == @after.memory.latest
+    return is_alone(poll.approvals, @after)
+      and poll.latest == @after.memory.latest
+      and poll.latest.generation < @after.memory.promised
+      and poll.is_unused == @after.has_unused_turn
   }
 
   :proposing(earlier) = @before.role else return false
   if poll == earlier { return true }
-  some(:approve(generation, by, reported)) = @heard else return false
+  some(:approve(generation, by, reported, is_unused)) = @heard else return false
   generation == @after.memory.promised
     and poll.latest == (if reported > earlier.latest { reported } else { earlier.latest })
+    and (not poll.is_unused
+      or (is_unused and poll.latest == reported)
+      or (earlier.is_unused and poll.latest == earlier.latest))
     and every paddy, has_answered in poll.approvals.answered {
       if has_answered { earlier.approvals.answered.get(paddy) == true or paddy == by }
     }
@@ -115,9 +132,11 @@ pub spec fn Step.tells_truth(self) -> Bool {
     some(:announce(token)) => token == memory.latest
     some(:witness(token, by)) =>
       by == @after.paddy and token == memory.latest and token.generation >= @before.memory.promised
-    some(:approve(generation, by, latest)) => by == @after.paddy
+    some(:approve(generation, by, latest, is_unused)) => by == @after.paddy
       and generation == memory.promised
       and latest == memory.latest
+      and latest.generation < generation
+      and is_unused == @after.has_unused_turn
       and @after.role is :waiting
     some(:pass(token)) =>
       @after.role == :passing(token) and memory == @before.memory and @may_pass(token)
@@ -136,7 +155,11 @@ pub spec fn Step.may_pass(self, token: Token) -> Bool {
     :proposing(poll) => token.generation == memory.promised
       and is_majority(poll.approvals.answered)
       and poll.approvals.answered.get(poll.latest.holder) == true
-      and has_right_lap(token, poll.latest)
+      and if poll.is_unused {
+        token.holder == poll.latest.holder and token.lap == poll.latest.lap
+      } else {
+        has_right_lap(token, poll.latest)
+      }
   }
 }
 

@@ -9,6 +9,7 @@
 // turn that it knows of. Once a majority has approved, a turn that none of them knows of can't get
 // its witnesses, and the turns before the latest one are over. That leaves the latest turn's gate,
 // so the token is replaced when that gate's own controller has approved too, however long it takes.
+// If that controller was still waiting to open its gate, the new token gives it the same turn.
 //
 // Lost water is made up from the token's lap and the gate's meter alone. There's no debt to
 // remember or to pass on, so no crash or repeated message can have one paid twice.
@@ -45,7 +46,11 @@ pub data Memory {
 }
 
 // The approvals for a replacement, and the latest token that any of them reported.
-pub data Poll { approvals: Roll, latest: Token }
+pub data Poll {
+  approvals: Roll,
+  latest: Token,
+  is_unused: Bool,  // That token's holder has said that it's still waiting to take its turn.
+}
 
 pub fn Poll.permits_replacement(self) -> Bool {
   @approvals.is_majority() and @approvals.has(@latest.holder)
@@ -68,6 +73,8 @@ pub type Controller {
   pub readonly memory: Memory,
   pub readonly role: Role,
   pub readonly seconds_in_role: Int = 0,
+  // It took `memory.latest`, and hasn't opened its gate or crashed since.
+  pub readonly has_unused_turn: Bool = false,
 }
 
 // Returns a newly installed controller. The first paddy starts with the token.
@@ -81,7 +88,12 @@ pub fn Controller.new(plan: Plan, paddy: Paddy) -> Controller {
 
   // No message brings the first token, so its announcement is due at the first tick.
   witnesses = Roll.new(plan.paddies, paddy)
-  Controller { ..idle, role: :asking(witnesses), seconds_in_role: resend_interval - 1 }
+  Controller {
+    ..idle,
+    role: :asking(witnesses),
+    seconds_in_role: resend_interval - 1,
+    has_unused_turn: true,
+  }
 }
 
 // A controller that restarts holds no token, so it closes its gate if that's open.
@@ -135,7 +147,8 @@ pub fn Controller.receive(edit self, message: Message) -> Message? {
     :announce(token) => return @witness(token)
     :propose(generation) => return @approve(generation)
     :witness(token, by) => @count_witness(token, by)
-    :approve(generation, by, latest) => @count_approval(generation, by, latest)
+    :approve(generation, by, latest, is_unused) =>
+      @count_approval(generation, by, latest, is_unused)
   }
 
   none
@@ -149,6 +162,7 @@ fn Controller.is_outdated(self, token: Token) -> Bool {
 fn Controller.take_token(edit self, token: Token) -> Message? {
   if token.holder != @paddy or @is_outdated(token) or token == @memory.latest { return none }
   @memory = Memory { promised: token.generation, latest: token }
+  @has_unused_turn = true
   @become(:asking(Roll.new(@paddies, @paddy)))
   :announce(token)
 }
@@ -156,6 +170,7 @@ fn Controller.take_token(edit self, token: Token) -> Message? {
 fn Controller.witness(edit self, token: Token) -> Message? {
   if token.holder == @paddy or @is_outdated(token) { return none }
   @memory = Memory { promised: token.generation, latest: token }
+  @has_unused_turn = false
   @become(:waiting)
   :witness(token, @paddy)
 }
@@ -166,7 +181,7 @@ fn Controller.approve(edit self, generation: Generation) -> Message? {
   if generation <= @memory.latest.generation { return none }
   @memory.promised = generation
   @become(:waiting)
-  :approve(generation, @paddy, @memory.latest)
+  :approve(generation, @paddy, @memory.latest, @has_unused_turn)
 }
 
 // Witnesses still count after the gate opens, since they show who's there to take the next turn.
@@ -175,11 +190,20 @@ fn Controller.count_witness(edit self, token: Token, by: Paddy) {
   if edit @role is :asking(witnesses) | :watering(witnesses, _) { witnesses.add(by) }
 }
 
-fn Controller.count_approval(edit self, generation: Generation, by: Paddy, latest: Token) {
+fn Controller.count_approval(
+  edit self,
+  generation: Generation,
+  by: Paddy,
+  latest: Token,
+  is_unused: Bool,
+) {
   if generation != @memory.promised { return }
   if edit @role is :proposing(poll) {
     poll.approvals.add(by)
-    if latest > poll.latest { poll.latest = latest }
+    if latest > poll.latest or (latest == poll.latest and by == latest.holder) {
+      poll.latest = latest
+      poll.is_unused = is_unused
+    }
   }
 }
 
@@ -193,6 +217,7 @@ pub fn Controller.tick(edit self, meter: Int, is_wound_down: Bool) -> Message? {
   @seconds_in_role += 1
   match @role {
     :asking(witnesses) if witnesses.is_majority() => {
+      @has_unused_turn = false
       @become(:watering(witnesses, @ration.allowance(@memory.latest.lap, meter)))
       none
     }
@@ -202,6 +227,9 @@ pub fn Controller.tick(edit self, meter: Int, is_wound_down: Bool) -> Message? {
     :recovering if is_wound_down => {
       @become(:waiting)
       none
+    }
+    :proposing(poll) if poll.permits_replacement() and poll.is_unused => {
+      @pass(poll.latest.renewed(@memory.promised))
     }
     :proposing(poll) if poll.permits_replacement() and not @awaits_next_in_line(poll) => {
       @hand_over(@memory.promised, poll.latest, poll.approvals)
@@ -218,7 +246,10 @@ fn Controller.hand_over(
   previous: Token,
   present: Roll,
 ) -> Message {
-  token = previous.followed_by(present.next_after(previous.holder), generation)
+  @pass(previous.followed_by(present.next_after(previous.holder), generation))
+}
+
+fn Controller.pass(edit self, token: Token) -> Message {
   @become(:passing(token))
   :pass(token)
 }
@@ -235,7 +266,8 @@ fn Controller.patience(self) -> Int {
 
 fn Controller.propose(edit self) -> Message {
   @memory.promised = Generation { round: @memory.promised.round + 1, issuer: @paddy }
-  @become(:proposing(Poll { approvals: Roll.new(@paddies, @paddy), latest: @memory.latest }))
+  approvals = Roll.new(@paddies, @paddy)
+  @become(:proposing(Poll { approvals, latest: @memory.latest, is_unused: @has_unused_turn }))
   :propose(@memory.promised)
 }
 

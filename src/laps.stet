@@ -1,6 +1,6 @@
 // Why a paddy has at most one turn in a lap: a majority knows of each turn that opened a gate, so
 // every later token follows that turn or one after it, and is further around the ring. A token that
-// opened no gate may be forgotten, and its place given out again.
+// opened no gate may be forgotten, or reported as unused, and its place given out again.
 import ./conduct { Step, is_majority }
 import ./messages { Token }
 import ./safety { World }
@@ -13,8 +13,22 @@ pub spec fn is_further(token: Token, than: Token) -> Bool {
 pub spec fn has_reached(world: World, turn: Token) -> Bool {
   world.sent.has(:pass(turn))
     and is_majority(knowers(world, turn))
+    and is_used(world, turn)
     and every message in world.sent {
       if message is :pass(token) and token > turn { is_further(token, turn) }
+    }
+}
+
+// No controller, poll or message takes the turn for unused, and its holder won't take it again.
+pub spec fn is_used(world: World, turn: Token) -> Bool {
+  world.controllers.get(turn.holder) is some(holder)
+    and holder.memory.latest >= turn
+    and not (holder.memory.latest == turn and holder.has_unused_turn)
+    and (every proposer in world.controllers {
+      if proposer.role is :proposing(poll) and poll.is_unused { poll.latest != turn }
+    })
+    and every message in world.sent {
+      if message is :approve(_, _, latest, is_unused) and is_unused { latest != turn }
     }
 }
 
@@ -27,7 +41,7 @@ pub spec fn knows_of(world: World, paddy: Int, turn: Token) -> Bool {
   controller = world.controllers.get(paddy) else return false
   controller.memory.latest >= turn
     and (every message in world.sent {
-      if message is :approve(generation, by, latest)
+      if message is :approve(generation, by, latest, _)
           and by == paddy
           and generation > turn.generation {
         latest >= turn

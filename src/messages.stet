@@ -31,19 +31,23 @@ pub fn Token.followed_by(self, holder: Paddy, generation: Generation) -> Token {
   }
 }
 
+// Returns a new token for this same turn: the same paddy, in the same lap.
+pub fn Token.renewed(self, generation: Generation) -> Token { Token { ..self, generation } }
+
 pub type Message =
   | pass(Token)                       // It's your turn.
   | announce(Token)                   // I hold this token. Please witness it.
   | witness(token: Token, by: Paddy)  // I've saved that you hold it.
   | propose(Generation)               // The token seems lost. May I replace it?
   // Yes. My gate is shut, and I'm done with earlier generations. This is the latest turn I know of.
-  | approve(generation: Generation, by: Paddy, latest: Token)
+  // `is_unused` says that the turn is my own, and I'm still waiting to take it.
+  | approve(generation: Generation, by: Paddy, latest: Token, is_unused: Bool)
 
 // Returns none for a message that goes to every other controller.
 pub fn Message.recipient(self) -> Paddy? {
   match self {
     :pass(token) | :witness(token, _) => token.holder
-    :approve(generation, _, _) => generation.issuer
+    :approve(generation, _, _, _) => generation.issuer
     :announce(_) | :propose(_) => none
   }
 }

@@ -180,7 +180,7 @@ pub fn Ring.tick(edit self, paddy: Paddy) -> Message? {
     generation.issuer == paddy and not @sluices[paddy].is_open
   }
 
-  claim result is not some(:approve(_, _, _))
+  claim result is not some(:approve(_, _, _, _))
 
   // However fast the clock runs, a gate isn't shut until its motor has run for the whole time.
   claim if old @sluices[paddy].is_open and not @sluices[paddy].is_open {
@@ -241,7 +241,7 @@ pub fn Ring.deliver(edit self, paddy: Paddy, message: Message) -> Message? {
   claim shuts_at(@sluices[paddy]) == shuts_at(old @sluices[paddy])
 
   // A paddy approves only in its own name, only the proposal that it heard, and with its gate shut.
-  claim if result is some(:approve(generation, by, _)) {
+  claim if result is some(:approve(generation, by, _, _)) {
     by == paddy and message == :propose(generation) and not @sluices[paddy].is_open
   }
 

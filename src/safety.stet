@@ -39,6 +39,7 @@ pub spec fn World.accounts_for(self, paddy: Int) -> Bool {
       :recovering => is_majority(@witnesses(memory.latest))
       :passing(token) => @sent.has(:pass(token))
       :proposing(poll) => @sent.has(:pass(poll.latest))
+        and (not poll.is_unused or @is_given_up(poll.latest))
         and every other, has_answered in poll.approvals.answered {
           if has_answered {
             @said_yes(other, memory.promised) and @has_approved(other, memory.promised, poll.latest)
@@ -57,9 +58,15 @@ pub spec fn World.bears_out(self, message: Message) -> Bool {
     :witness(token, by) => @sent.has(:pass(token))
       and @controllers.get(by) is some(witness)
       and token <= witness.memory.latest
-    :approve(generation, by, latest) =>
-      @sent.has(:pass(latest)) and @has_approved(by, generation, latest)
+    :approve(generation, by, latest, is_unused) => @sent.has(:pass(latest))
+      and @has_approved(by, generation, latest)
+      and (not is_unused or @is_given_up(latest))
   }
+}
+
+// The token's holder has agreed to replace it.
+pub spec fn World.is_given_up(self, token: Token) -> Bool {
+  @controllers.get(token.holder) is some(holder) and holder.memory.promised > token.generation
 }
 
 pub spec fn World.has_witnessed(self, paddy: Int, token: Token) -> Bool {
@@ -77,7 +84,7 @@ pub spec fn World.witnesses(self, token: Token) -> [Bool] {
 pub spec fn World.said_yes(self, paddy: Int, generation: Generation) -> Bool {
   paddy == generation.issuer
     or @sent.any(
-      message => message is :approve(approved, by, _) and approved == generation and by == paddy
+      message => message is :approve(approved, by, _, _) and approved == generation and by == paddy
     )
 }
 

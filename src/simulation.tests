@@ -328,6 +328,17 @@ test "a paddy with no outage isn't skipped, unless most have one and miss a prop
   }
 }
 
+test "a paddy that approves a proposal which the majority misses is taken for silent" {
+  cuts = [
+    Outage { paddy: 4, start: 0, end: 86 },
+    Outage { paddy: 4, start: 87, end: 163 },
+    Outage { paddy: 3, start: 56, end: 90 },
+    Outage { paddy: 2, start: 27, end: 87 },
+  ]
+  expect skips_in(Scenario { ..calm, plan: Plan { paddies: 5, turn_seconds: 100 }, cuts }, 1000)
+    == [Skip { paddy: 1, was_bound: true }]
+}
+
 test "a cut that recurs in every lap costs the other paddies no turn" {
   lap_seconds = 5 * 23
   for offset in 0..lap_seconds {
