@@ -732,3 +732,90 @@ test "a paddy that crashes after taking the token waits for the next lap" with s
     }
   })
 }
+
+test "a vote that can't reach a majority isn't reported as progress" with scenarios {
+  with_tool(() => {
+    result = run_command("--for 3h --cut 1@15m+2h --cut 4@15m+2h --cut 5@15m+2h")
+    expect result == CommandResult {
+      stdout: """
+           Time    Length  What happened
+        0:00:00        2s  pause: handing over to paddy 1
+        0:00:02       10m  paddy 1 waters
+        0:10:02        3s  pause: handing over to paddy 2
+        0:10:05       10m  paddy 2 waters
+        0:15:00            * paddy 1 is cut off from the network
+        0:15:00            * paddy 4 is cut off from the network
+        0:15:00            * paddy 5 is cut off from the network
+        0:20:05  1h54m55s  pause: too few controllers can be reached to make a majority
+        2:15:00            * paddy 1 is reconnected
+        2:15:00            * paddy 4 is reconnected
+        2:15:00            * paddy 5 is reconnected
+        2:15:00        2s  pause: paddy 1 is collecting approvals for a new token
+        2:15:02        1s  pause: paddy 4 is collecting approvals for a new token
+        2:15:03            * paddy 4 replaces the token: 4 approved, and paddy 3 confirmed its gate shut
+        2:15:03        2s  pause: handing over to paddy 3
+        2:15:05        1s  pause: paddy 5 is collecting approvals for a new token
+        2:15:06            * paddy 5 replaces the token: 5 approved, and paddy 3 confirmed its gate shut
+        2:15:06        3s  pause: handing over to paddy 3
+        2:15:09       10m  paddy 3 waters
+        2:25:09        3s  pause: handing over to paddy 4
+        2:25:12       10m  paddy 4 waters
+        2:35:12        3s  pause: handing over to paddy 5
+        2:35:15       10m  paddy 5 waters
+        2:45:15        3s  pause: handing over to paddy 1
+        2:45:18       10m  paddy 1 waters
+        2:55:18        3s  pause: handing over to paddy 2
+        2:55:21     4m39s  paddy 2 waters
+
+        Paddy  Turns  Drew for  Of that, left open
+            1      2       20m                  0s
+            2      2    14m39s                  0s
+            3      1       10m                  0s
+            4      1       10m                  0s
+            5      1       10m                  0s
+
+        Paused for: 1h55m21s
+        Tokens replaced: 2
+        Messages: 30159 sent, 21524 lost, 0 delayed, 0 repeated
+
+        """,
+    }
+  })
+}
+
+test "too few being up is told apart from too few being reachable" with scenarios {
+  with_tool(() => {
+    result = run_command("--paddies 4 --for 30m --cut 3@5m+20m --crash 4@5m+15m --crash 2@12m+3m")
+    expect result == CommandResult {
+      stdout: """
+           Time  Length  What happened
+        0:00:00      2s  pause: handing over to paddy 1
+        0:00:02     10m  paddy 1 waters
+        0:05:00          * paddy 3 is cut off from the network
+        0:05:00          * paddy 4 crashes
+        0:10:02   1m58s  pause: too few controllers can be reached to make a majority
+        0:12:00          * paddy 2 crashes
+        0:12:00      3m  pause: too few controllers are up to make a majority
+        0:15:00          * paddy 2 restarts
+        0:15:00      5m  pause: too few controllers can be reached to make a majority
+        0:20:00          * paddy 4 restarts
+        0:20:00      3s  pause: paddy 1 is collecting approvals for a new token
+        0:20:03          * paddy 1 replaces the token: 3 approved, and paddy 2 confirmed its gate shut
+        0:20:03      3s  pause: handing over to paddy 4
+        0:20:06   9m54s  paddy 4 waters
+        0:25:00          * paddy 3 is reconnected
+
+        Paddy  Turns  Drew for  Of that, left open
+            1      1       10m                  0s
+            2      0        0s                  0s
+            3      0        0s                  0s
+            4      1     9m54s                  0s
+
+        Paused for: 10m6s
+        Tokens replaced: 1
+        Messages: 2509 sent, 935 lost, 0 delayed, 0 repeated
+
+        """,
+    }
+  })
+}
