@@ -126,6 +126,7 @@ fn reason_text(reason: Reason) -> Text {
     :token_missed(holder) => "{name(holder)} missed the token while its controller was down"
     :unwitnessed(holder) => "{name(holder)} has the token, but hasn't heard from a majority"
     :too_few_up => "too few controllers are up to make a majority"
+    :too_few_reachable => "too few controllers can be reached to make a majority"
     :holder_down(holder) => "the token went to {name(holder)}, whose controller is down"
     :lost_in_crash(holder) => "{name(holder)} lost the token when it crashed"
     :voting(proposer) => "{name(proposer)} is collecting approvals for a new token"

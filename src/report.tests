@@ -18,6 +18,7 @@ test reason_text {
   :token_missed(1)   => "paddy 2 missed the token while its controller was down"
   :unwitnessed(1)    => "paddy 2 has the token, but hasn't heard from a majority"
   :too_few_up        => "too few controllers are up to make a majority"
+  :too_few_reachable => "too few controllers can be reached to make a majority"
   :holder_down(1)    => "the token went to paddy 2, whose controller is down"
   :lost_in_crash(1)  => "paddy 2 lost the token when it crashed"
   :voting(1)         => "paddy 2 is collecting approvals for a new token"

@@ -1,7 +1,7 @@
-// Says who is drawing, or why nobody is. It sees the whole ring, which no controller can.
+// Says who is drawing, or why nobody is. It sees the whole ring and network, as no controller can.
 import ./controller { Poll }
 import ./messages { Paddy }
-import ./network { latency }
+import ./network { Network, latency }
 import ./ring { Ring }
 
 part truth
@@ -21,6 +21,7 @@ pub type Reason =
   | token_missed(holder: Paddy)
   | unwitnessed(holder: Paddy)
   | too_few_up
+  | too_few_reachable
   | holder_down(Paddy)
   | lost_in_crash(Paddy)
   | voting(proposer: Paddy)
@@ -28,10 +29,10 @@ pub type Reason =
   | proposer_crashed
 
 // `token_age` is the number of seconds since the newest token was made.
-pub fn status_of(ring: Ring, token_age: Int) -> Status {
-  claim result.is_true_of(ring, token_age)
+pub fn status_of(ring: Ring, network: Network, token_age: Int) -> Status {
+  claim result.is_true_of(ring, network, token_age)
 
-  paddy = ring.drawing() else return :paused(pause_reason(ring, token_age))
+  paddy = ring.drawing() else return :paused(pause_reason(ring, network, token_age))
   sluice = ring.sluices[paddy]
   if not sluice.is_up { return :left_open(paddy) }
   if sluice.is_closing() { return :closing(paddy) }
@@ -39,10 +40,11 @@ pub fn status_of(ring: Ring, token_age: Int) -> Status {
   :watering(paddy, ring.newest.lap, allowed)
 }
 
-fn pause_reason(ring: Ring, token_age: Int) -> Reason {
+fn pause_reason(ring: Ring, network: Network, token_age: Int) -> Reason {
   proved require every sluice in ring.sluices { not sluice.is_open }
   claim (result == :too_few_up) == not is_majority(ring.sluices.map(sluice => sluice.is_up))
-  claim result.is_true_of(ring, token_age)
+  claim (result == :too_few_reachable) == lacks_only_links(ring, network)
+  claim result.is_true_of(ring, network, token_age)
 
   if 2 * ring.sluices.count(sluice => sluice.is_up) <= ring.sluices.size { return :too_few_up }
 

@@ -236,7 +236,7 @@ fn Onlooker.believes(self, reason: Reason) -> Bool {
     and promises[token.holder] <= token.generation
     and is_most(promises.map(promised => promised <= token.generation))
   match reason {
-    :too_few_up => false
+    :too_few_up | :too_few_reachable => false
     :handover(to) => to == token.holder and is_usable and @token_age < 3
     :token_late(to) => to == token.holder
       and is_usable

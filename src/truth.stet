@@ -3,7 +3,7 @@ part of status
 
 import ./conduct { is_holding, is_majority }
 
-pub spec fn Status.is_true_of(self, ring: Ring, token_age: Int) -> Bool {
+pub spec fn Status.is_true_of(self, ring: Ring, network: Network, token_age: Int) -> Bool {
   match self {
     :watering(paddy, lap, allowed) => ring.sluices.get(paddy) is some(sluice)
       and sluice.is_open
@@ -20,18 +20,19 @@ pub spec fn Status.is_true_of(self, ring: Ring, token_age: Int) -> Bool {
       ring.sluices.get(paddy) is some(sluice) and sluice.is_open and not sluice.is_up
     :paused(reason) => (every sluice in ring.sluices { not sluice.is_open })
       and (reason == :too_few_up) == not is_majority(ring.sluices.map(sluice => sluice.is_up))
-      and reason.is_true_of(ring, token_age)
+      and (reason == :too_few_reachable) == lacks_only_links(ring, network)
+      and reason.is_true_of(ring, network, token_age)
   }
 }
 
-pub spec fn Reason.is_true_of(self, ring: Ring, token_age: Int) -> Bool {
-  if self is :too_few_up { return true }
+pub spec fn Reason.is_true_of(self, ring: Ring, network: Network, token_age: Int) -> Bool {
+  if self is :too_few_up | :too_few_reachable { return true }
   token = ring.newest
   holder = ring.sluices.get(token.holder) else return false
   has_taken = holder.controller.memory.latest == token
   is_voting = any paddy in 0..ring.sluices.size { running_poll(ring, paddy) is not none }
   match self {
-    :too_few_up => true
+    :too_few_up | :too_few_reachable => true
     :handover(to) => to == token.holder and is_usable(ring) and token_age < 3
     :token_late(to) => to == token.holder
       and is_usable(ring)
@@ -61,6 +62,19 @@ pub spec fn Reason.is_true_of(self, ring: Ring, token_age: Int) -> Bool {
       and gate == poll.latest.holder
     :proposer_crashed => holder.is_up and is_renounced(ring) and not is_voting
   }
+}
+
+pub spec fn is_cut_off(network: Network, paddy: Int) -> Bool {
+  network.is_cut_off.get(paddy) == true
+}
+
+// A majority is up, but those that are up and not cut off aren't one. A lone paddy needs no link.
+pub spec fn lacks_only_links(ring: Ring, network: Network) -> Bool {
+  reachable =
+    ring.sluices.map(sluice => sluice.is_up and not is_cut_off(network, sluice.controller.paddy))
+  ring.sluices.size > 1
+    and is_majority(ring.sluices.map(sluice => sluice.is_up))
+    and not is_majority(reachable)
 }
 
 // The newest token's holder is up, and either holds it or would take it. It can get its witnesses.
