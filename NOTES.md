@@ -50,8 +50,11 @@ message counts and the runs that seeds give, which are all to stay as they are. 
 - A slow proposer may make a token after a later proposal has already won. That token replaces
   nothing and opens nothing, and isn't reported.
 - A proposal counts as its proposer's own approval, so a proposer may be the gate that confirmed.
-- A pause has one reason. Too few controllers being up comes first, then a token that can still be
-  used, then a vote, and last the crash that lost the token or ended the vote.
+- A pause has one reason. Too few controllers being up comes first, then too few that can be reached,
+  then a token that can still be used, then a vote, and last the crash that lost the token or ended
+  the vote.
+- Too few can be reached in just the seconds when a majority is up, but those that are up and not cut
+  off aren't a majority. A canal of one paddy needs no link, and never has this reason.
 - Of rival proposers, a pause names the one with the most approvals. One whose proposal is older than
   the newest token has been overtaken, and isn't named.
 - `--faults-until` stops new random faults. Delays and crashes that have begun run their course, and

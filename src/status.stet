@@ -46,7 +46,12 @@ fn pause_reason(ring: Ring, network: Network, token_age: Int) -> Reason {
   claim (result == :too_few_reachable) == lacks_only_links(ring, network)
   claim result.is_true_of(ring, network, token_age)
 
-  if 2 * ring.sluices.count(sluice => sluice.is_up) <= ring.sluices.size { return :too_few_up }
+  paddies = ring.sluices.size
+  if 2 * ring.sluices.count(sluice => sluice.is_up) <= paddies { return :too_few_up }
+
+  reachable =
+    ring.sluices.count(sluice => sluice.is_up and not network.is_cut_off[sluice.controller.paddy])
+  if paddies > 1 and 2 * reachable <= paddies { return :too_few_reachable }
 
   token = ring.newest
   holder = ring.sluices[token.holder]

@@ -1,3 +1,4 @@
+import random
 import ./controller { Plan }
 import ./messages { Generation, Token }
 import ./scenario { Faults, Outage, Percent }
@@ -134,14 +135,27 @@ test "half of the controllers are too few, and one more is enough" {
     == [:paused(:handover(1))]
 }
 
+test "a lone paddy needs no link" {
+  lone = Scenario {
+    ..calm,
+    plan: Plan { paddies: 1, turn_seconds: 20 },
+    crashes: [outage(0, 30, 35)],
+  }
+
+  expect Timeline.of(Scenario { ..lone, cuts: [outage(0, 0, 200)] }).spans
+    == Timeline.of(lone).spans
+}
+
 // The token is lost, and three paddies propose in turn. The second has a majority but is cut off,
 // and the third replaces the token at 53. That token's holder crashes while the second still waits.
 test "of rival proposers, the best supported is named, until its proposal is overtaken" {
   crashes = [outage(0, 10, 15), outage(1, 54, 200)]
   cuts = [outage(1, 30, 47), outage(2, 46, 70), outage(3, 30, 47)]
   spans = Timeline.of(Scenario { ..calm, seconds: 60, crashes, cuts }).spans
-  expect spans.last_items(3) == [
-    Span { start: 45, end: 53, status: :paused(:voting(2)) },
+  expect spans.last_items(5) == [
+    Span { start: 45, end: 46, status: :paused(:voting(2)) },
+    Span { start: 46, end: 47, status: :paused(:too_few_reachable) },
+    Span { start: 47, end: 53, status: :paused(:voting(2)) },
     Span { start: 53, end: 54, status: :paused(:handover(1)) },
     Span { start: 54, end: 60, status: :paused(:holder_down(1)) },
   ]
@@ -187,6 +201,7 @@ test "the timeline has every event, in order and under its own second" (seed: In
 // Watches a run, and remembers what it takes to judge a reason. It shares no code with status.stet.
 type Onlooker {
   simulation: Simulation,
+  cuts: List<Outage>,
   token_age: Int = -1,
   was_sent_badly: Bool = false,  // The network misbehaved as the token was first sent.
   was_holder_down: Bool = false,  // That's at any time since the token was sent.
@@ -214,6 +229,11 @@ fn Onlooker.mishaps(self) -> Int {
   @simulation.network.traffic.lost + @simulation.network.traffic.delayed
 }
 
+// That's in the second that it has just watched.
+fn Onlooker.is_linked(self, paddy: Int) -> Bool {
+  not @cuts.any(cut => cut.paddy == paddy and cut.start < @simulation.now <= cut.end)
+}
+
 fn is_most(flags: [Bool]) -> Bool { flags.count(it => it) > flags.count(it => not it) }
 
 // Returns who has approved this paddy's proposal, if it's up and no token has overtaken that.
@@ -227,6 +247,9 @@ fn Onlooker.approvals(self, paddy: Int) -> List<Bool>? {
 fn Onlooker.believes(self, reason: Reason) -> Bool {
   sluices = @simulation.ring.sluices
   if not is_most(sluices.map(sluice => sluice.is_up)) { return reason == :too_few_up }
+
+  reachable = List.filled_by(sluices.size, paddy => sluices[paddy].is_up and @is_linked(paddy))
+  if sluices.size > 1 and not is_most(reachable) { return reason == :too_few_reachable }
 
   token = @simulation.ring.newest
   holder = sluices[token.holder]
@@ -269,16 +292,29 @@ fn Onlooker.believes(self, reason: Reason) -> Bool {
 }
 
 // Checks each pause of a faulty run, and returns the reasons that were given.
-fn checked_reasons(paddies: Int, loss: Percent, seed: Int, shut_seconds: Size = 0) -> List<Reason> {
+fn checked_reasons(
+  paddies: Int,
+  loss: Percent,
+  seed: Int,
+  shut_seconds: Size = 0,
+  cut_count: Size = 0,
+) -> List<Reason> {
+  var rng = random.new(seed)
+  cuts = List.filled_by(cut_count, _ => {
+    start = rng.below(2000)
+    outage(rng.below(paddies), start, start + rng.between(1, 100))
+  })
+
   faults = Faults { loss, repeat: 10, late: 20, max_delay: 30, crash_every: 100, max_downtime: 30 }
   scenario = Scenario {
     plan: Plan { paddies, turn_seconds: 5, shut_seconds },
     seconds: 2000,
     seed,
     faults,
+    cuts,
   }
 
-  var onlooker = Onlooker { simulation: Simulation.new(scenario) }, reasons = List<Reason>()
+  var onlooker = Onlooker { simulation: Simulation.new(scenario), cuts }, reasons = List<Reason>()
   for span in Timeline.of(scenario).spans {
     if span.status is :paused(reason) { reasons.push(reason) }
     for _ in span.start..span.end {
@@ -297,17 +333,20 @@ test "each pause's reason is true in every second of it" (
   loss: Percent,
   seed: Int,
 ) {
-  _ = checked_reasons(paddies, loss, seed, shut_seconds: each(0, 2))
+  _ = checked_reasons(paddies, loss, seed, shut_seconds: each(0, 2), cut_count: each(0, 30))
 }
 
 test "those faults bring about every kind of pause" {
-  reasons = Set.of(checked_reasons(4, 20, 1) + checked_reasons(5, 40, 2))
+  reasons = Set.of(
+    checked_reasons(4, 20, 1) + checked_reasons(5, 40, 2) + checked_reasons(3, 0, 3, cut_count: 30)
+  )
   kinds: List<Reason> = [
     :handover(1),
     :token_late(1),
     :token_missed(1),
     :unwitnessed(1),
     :too_few_up,
+    :too_few_reachable,
     :holder_down(1),
     :lost_in_crash(1),
     :voting(1),
