@@ -819,3 +819,50 @@ test "too few being up is told apart from too few being reachable" with scenario
     }
   })
 }
+
+test "a stoppage is blamed on the gate that a reachable proposer waits for" with scenarios {
+  with_tool(() => {
+    result =
+      run_command("--for 6h --cut 3@8m+100s --cut 2@9m40s+10s --cut 3@9m50s+6h --crash 2@10m10s+5h")
+    expect result == CommandResult {
+      stdout: """
+           Time    Length  What happened
+        0:00:00        2s  pause: handing over to paddy 1
+        0:00:02       10m  paddy 1 waters
+        0:08:00            * paddy 3 is cut off from the network
+        0:09:40            * paddy 2 is cut off from the network
+        0:09:40            * paddy 3 is reconnected
+        0:09:50            * paddy 2 is reconnected
+        0:09:50            * paddy 3 is cut off from the network
+        0:10:02       25s  pause: paddy 3 has a majority, but paddy 1 hasn't confirmed that its gate is shut
+        0:10:10            * paddy 2 crashes
+        0:10:27        2s  pause: paddy 4 is collecting approvals for a new token
+        0:10:29  4h59m45s  pause: paddy 4 has a majority, but paddy 2 hasn't confirmed that its gate is shut
+        5:10:10            * paddy 2 restarts
+        5:10:14            * paddy 4 replaces the token: 4 approved, and paddy 2 confirmed its gate shut
+        5:10:14        3s  pause: handing over to paddy 4
+        5:10:17       10m  paddy 4 waters
+        5:20:17        3s  pause: handing over to paddy 5
+        5:20:20       10m  paddy 5 waters
+        5:30:20        3s  pause: handing over to paddy 1
+        5:30:23       10m  paddy 1 waters
+        5:40:23        3s  pause: handing over to paddy 2
+        5:40:26       10m  paddy 2 waters
+        5:50:26        3s  pause: handing over to paddy 4
+        5:50:29     9m31s  paddy 4 waters
+
+        Paddy  Turns  Drew for  Of that, left open
+            1      2       20m                  0s
+            2      1       10m                  0s
+            3      0        0s                  0s
+            4      2    19m31s                  0s
+            5      1       10m                  0s
+
+        Paused for: 5h29s
+        Tokens replaced: 1
+        Messages: 43570 sent, 21085 lost, 0 delayed, 0 repeated
+
+        """,
+    }
+  })
+}
