@@ -64,7 +64,7 @@ fn pause_reason(ring: Ring, network: Network, token_age: Int) -> Reason {
     return :token_late(token.holder)
   }
 
-  if leading_proposal(ring) is some(Proposal { proposer, poll }) {
+  if leading_proposal(ring, network) is some(Proposal { proposer, poll }) {
     is_unconfirmed = poll.approvals.is_majority() and not poll.permits_replacement()
     return if is_unconfirmed {
       :unconfirmed(proposer, poll.latest.holder)
@@ -89,9 +89,9 @@ fn is_given_up(ring: Ring) -> Bool {
 data Proposal { proposer: Paddy, poll: Poll }
 
 // Of the running controllers that want to replace the newest token, finds the best supported.
-fn leading_proposal(ring: Ring) -> Proposal? {
+fn leading_proposal(ring: Ring, network: Network) -> Proposal? {
   claim if result is some(leader) {
-    leading_poll(ring, leader.proposer) == leader.poll
+    leading_poll(ring, network, leader.proposer) == leader.poll
   } else {
     every paddy in 0..ring.sluices.size { running_poll(ring, paddy) is none }
   }

@@ -54,10 +54,10 @@ pub spec fn Reason.is_true_of(self, ring: Ring, network: Network, token_age: Int
       and not is_renounced(ring)
       and not is_voting
     :voting(proposer) => not is_usable(ring)
-      and leading_poll(ring, proposer) is some(poll)
+      and leading_poll(ring, network, proposer) is some(poll)
       and not lacks_only_confirmation(poll)
     :unconfirmed(proposer, gate) => not is_usable(ring)
-      and leading_poll(ring, proposer) is some(poll)
+      and leading_poll(ring, network, proposer) is some(poll)
       and lacks_only_confirmation(poll)
       and gate == poll.latest.holder
     :proposer_crashed => holder.is_up and is_renounced(ring) and not is_voting
@@ -102,11 +102,20 @@ pub spec fn running_poll(ring: Ring, paddy: Int) -> Poll? {
   }
 }
 
-// The same, if no rival has more approvals.
-pub spec fn leading_poll(ring: Ring, paddy: Int) -> Poll? {
+// The same, if it comes before every rival. One that's cut off comes last. After that the most
+// approvals decide, and then the lowest number.
+pub spec fn leading_poll(ring: Ring, network: Network, paddy: Int) -> Poll? {
   poll = try running_poll(ring, paddy)
   is_leading = every rival in 0..ring.sluices.size {
-    if running_poll(ring, rival) is some(other) { approvals_in(other) <= approvals_in(poll) }
+    if running_poll(ring, rival) is some(other) {
+      if is_cut_off(network, rival) != is_cut_off(network, paddy) {
+        is_cut_off(network, rival)
+      } else if approvals_in(other) != approvals_in(poll) {
+        approvals_in(other) < approvals_in(poll)
+      } else {
+        paddy <= rival
+      }
+    }
   }
 
   if is_leading { poll } else { none }
