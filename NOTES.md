@@ -55,8 +55,9 @@ message counts and the runs that seeds give, which are all to stay as they are. 
   the vote.
 - Too few can be reached in just the seconds when a majority is up, but those that are up and not cut
   off aren't a majority. A canal of one paddy needs no link, and never has this reason.
-- Of rival proposers, a pause names the one with the most approvals. One whose proposal is older than
-  the newest token has been overtaken, and isn't named.
+- Of rival proposers, a pause names one that's cut off only if all are. After that the most approvals
+  decide, and then the lowest number. One whose proposal is older than the newest token has been
+  overtaken, and isn't named.
 - `--faults-until` stops new random faults. Delays and crashes that have begun run their course, and
   `--crash` and `--cut` happen whenever they're set for.
 - Outages of one paddy that overlap or touch count as one.

@@ -88,7 +88,13 @@ fn is_given_up(ring: Ring) -> Bool {
 
 data Proposal { proposer: Paddy, poll: Poll }
 
-// Of the running controllers that want to replace the newest token, finds the best supported.
+// The poll of a proposer that's cut off may be long out of date, however many approvals it has.
+fn Proposal.rank(self, network: Network) -> (Bool, Int) {
+  (not network.is_cut_off[@proposer], @poll.approvals.count())
+}
+
+// Of the running controllers that want to replace the newest token, finds the first of the best
+// rank.
 fn leading_proposal(ring: Ring, network: Network) -> Proposal? {
   claim if result is some(leader) {
     leading_poll(ring, network, leader.proposer) == leader.poll
@@ -96,20 +102,25 @@ fn leading_proposal(ring: Ring, network: Network) -> Proposal? {
     every paddy in 0..ring.sluices.size { running_poll(ring, paddy) is none }
   }
 
-  var proposals = List<Proposal>()
+  var leader: Proposal? = none
   for proposer, sluice in ring.sluices {
-    invariant every proposal in proposals { running_poll(ring, proposal.proposer) == proposal.poll }
-    invariant every paddy in 0..proposer {
-      if running_poll(ring, paddy) is some(poll) {
-        any proposal in proposals { proposal.poll == poll }
+    invariant if leader is some(best) {
+      best.proposer < proposer and running_poll(ring, best.proposer) == best.poll
+    }
+
+    invariant every rival in 0..proposer {
+      if running_poll(ring, rival) is some(other) {
+        leader is some(best) and is_named_before(network, best.proposer, best.poll, rival, other)
       }
     }
 
     is_current = sluice.is_up and sluice.controller.memory.promised > ring.newest.generation
     if is_current and sluice.controller.role is :proposing(poll) {
-      proposals.push(Proposal { proposer, poll })
+      proposal = Proposal { proposer, poll }
+      if leader is some(best) and best.rank(network) >= proposal.rank(network) { continue }
+      leader = proposal
     }
   }
 
-  proposals.max_by(proposal => proposal.poll.approvals.count())
+  leader
 }

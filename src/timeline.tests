@@ -148,14 +148,15 @@ test "a lone paddy needs no link" {
 
 // The token is lost, and three paddies propose in turn. The second has a majority but is cut off,
 // and the third replaces the token at 53. That token's holder crashes while the second still waits.
-test "of rival proposers, the best supported is named, until its proposal is overtaken" {
+test "of rival proposers, one that's cut off gives way, and one that's overtaken isn't named" {
   crashes = [outage(0, 10, 15), outage(1, 54, 200)]
   cuts = [outage(1, 30, 47), outage(2, 46, 70), outage(3, 30, 47)]
   spans = Timeline.of(Scenario { ..calm, seconds: 60, crashes, cuts }).spans
-  expect spans.last_items(5) == [
-    Span { start: 45, end: 46, status: :paused(:voting(2)) },
+  expect spans.last_items(6) == [
+    Span { start: 43, end: 46, status: :paused(:voting(2)) },
     Span { start: 46, end: 47, status: :paused(:too_few_reachable) },
-    Span { start: 47, end: 53, status: :paused(:voting(2)) },
+    Span { start: 47, end: 52, status: :paused(:voting(1)) },  // It ties with the third.
+    Span { start: 52, end: 53, status: :paused(:voting(3)) },
     Span { start: 53, end: 54, status: :paused(:handover(1)) },
     Span { start: 54, end: 60, status: :paused(:holder_down(1)) },
   ]

@@ -102,23 +102,29 @@ pub spec fn running_poll(ring: Ring, paddy: Int) -> Poll? {
   }
 }
 
-// The same, if it comes before every rival. One that's cut off comes last. After that the most
-// approvals decide, and then the lowest number.
+// The same, if it comes before every rival.
 pub spec fn leading_poll(ring: Ring, network: Network, paddy: Int) -> Poll? {
   poll = try running_poll(ring, paddy)
   is_leading = every rival in 0..ring.sluices.size {
     if running_poll(ring, rival) is some(other) {
-      if is_cut_off(network, rival) != is_cut_off(network, paddy) {
-        is_cut_off(network, rival)
-      } else if approvals_in(other) != approvals_in(poll) {
-        approvals_in(other) < approvals_in(poll)
-      } else {
-        paddy <= rival
-      }
+      is_named_before(network, paddy, poll, rival, other)
     }
   }
 
   if is_leading { poll } else { none }
+}
+
+// One that's cut off comes last. After that the most approvals decide, and then the lowest number.
+pub spec fn is_named_before(
+  network: Network,
+  paddy: Int,
+  poll: Poll,
+  rival: Int,
+  other: Poll,
+) -> Bool {
+  if is_cut_off(network, paddy) != is_cut_off(network, rival) { return is_cut_off(network, rival) }
+  if approvals_in(poll) != approvals_in(other) { return approvals_in(poll) > approvals_in(other) }
+  paddy <= rival
 }
 
 pub spec fn approvals_in(poll: Poll) -> Int { poll.approvals.answered.count(flag => flag) }
