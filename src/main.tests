@@ -866,3 +866,78 @@ test "a stoppage is blamed on the gate that a reachable proposer waits for" with
     }
   })
 }
+
+test "a proposer's crash isn't blamed while the token is still good" with scenarios {
+  with_tool(() => {
+    result =
+      run_command("--paddies 5 --late 80 --crash-every 10m --max-downtime 10s --for 9m --seed 387")
+    expect result == CommandResult {
+      stdout: """
+           Time  Length  What happened
+        0:00:00      3s  pause: handing over to paddy 1
+        0:00:03     21s  pause: paddy 1 has the token, but hasn't heard from a majority
+        0:00:24   5m51s  paddy 1 waters
+        0:03:55          * paddy 3 crashes
+        0:04:05          * paddy 3 restarts
+        0:05:26          * paddy 4 crashes
+        0:05:31          * paddy 4 restarts
+        0:06:15          * paddy 1 crashes
+        0:06:15      5s  paddy 1 keeps drawing: its gate was left open, so the others wait
+        0:06:20          * paddy 1 restarts
+        0:06:20     29s  pause: paddy 1 lost the token when it crashed
+        0:06:49     40s  pause: paddy 1 is collecting approvals for a new token
+        0:07:29          * paddy 1 replaces the token: 3 approved, and paddy 1 confirmed its gate shut
+        0:07:29      3s  pause: handing over to paddy 2
+        0:07:32     19s  pause: the token was lost or delayed on its way to paddy 2
+        0:07:51     26s  pause: paddy 2 has the token, but hasn't heard from a majority
+        0:08:02          * paddy 1 crashes
+        0:08:05          * paddy 4 crashes
+        0:08:09          * paddy 4 restarts
+        0:08:12          * paddy 1 restarts
+        0:08:17     43s  paddy 2 waters
+
+        Paddy  Turns  Drew for  Of that, left open
+            1      1     5m56s                  5s
+            2      1       43s                  0s
+            3      0        0s                  0s
+            4      0        0s                  0s
+            5      0        0s                  0s
+
+        Paused for: 2m21s
+        Tokens replaced: 1
+        Messages: 772 sent, 0 lost, 630 delayed, 0 repeated
+
+        """,
+    }
+  })
+}
+
+test "a vote isn't blamed while the token is still good" with scenarios {
+  with_tool(() => {
+    result = run_command("--paddies 5 --late 30 --loss 30 --for 12m --seed 677")
+    expect result == CommandResult {
+      stdout: """
+           Time  Length  What happened
+        0:00:00      3s  pause: handing over to paddy 1
+        0:00:03      9s  pause: paddy 1 has the token, but hasn't heard from a majority
+        0:00:12     10m  paddy 1 waters
+        0:10:12      3s  pause: handing over to paddy 2
+        0:10:15     17s  pause: the token was lost or delayed on its way to paddy 2
+        0:10:32     23s  pause: paddy 2 has the token, but hasn't heard from a majority
+        0:10:55    1m5s  paddy 2 waters
+
+        Paddy  Turns  Drew for  Of that, left open
+            1      1       10m                  0s
+            2      1      1m5s                  0s
+            3      0        0s                  0s
+            4      0        0s                  0s
+            5      0        0s                  0s
+
+        Paused for: 55s
+        Tokens replaced: 0
+        Messages: 1007 sent, 291 lost, 199 delayed, 0 repeated
+
+        """,
+    }
+  })
+}
