@@ -356,3 +356,24 @@ test "those faults bring about every kind of pause" {
   ]
   for reason in kinds { expect reasons.has(reason) }
 }
+
+// This goes by what happens next, and not by any rule for whether a token can be used.
+test "once a pause is blamed on a vote or a proposer's crash, that token never opens a gate" (
+  paddies: FewPaddies,
+  late: Percent,
+  seed: Int,
+) {
+  faults = Faults { loss: each(0, 30), repeat: 10, late, crash_every: 300, max_downtime: 10 }
+  scenario = Scenario { plan: Plan { paddies, turn_seconds: 5 }, seconds: 3000, seed, faults }
+  var simulation = Simulation.new(scenario), written_off = Set<Token>()
+  for span in Timeline.of(scenario).spans {
+    blames_vote = span.status is :paused(:voting(_) | :unconfirmed(_, _) | :proposer_crashed)
+    for _ in span.start..span.end {
+      _ = simulation.step()
+      token = simulation.ring.newest
+      holder = simulation.ring.sluices[token.holder]
+      if blames_vote and holder.is_up { written_off.add(token) }
+      if holder.is_open { expect not written_off.has(token) }
+    }
+  }
+}
