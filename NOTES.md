@@ -55,6 +55,12 @@ message counts and the runs that seeds give, which are all to stay as they are. 
   the vote.
 - Too few can be reached in just the seconds when a majority is up, but those that are up and not cut
   off aren't a majority. A canal of one paddy needs no link, and never has this reason.
+- A token can still be used if its holder is up, hasn't given it up or lost it in a crash, and can
+  still get its majority. That counts each paddy that hasn't approved a later proposal, and each whose
+  answer to that token's announcement has reached the holder or is on its way. A lost answer doesn't.
+- With no vote running and the holder up, a token that can't be used is blamed on a proposer's crash if
+  its holder or at least half of the paddies have approved a later proposal. Otherwise it's blamed on
+  its holder's crash.
 - Of rival proposers, a pause names one that's cut off only if all are. After that the most approvals
   decide, and then the lowest number. One whose proposal is older than the newest token has been
   overtaken, and isn't named.

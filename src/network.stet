@@ -1,6 +1,6 @@
 // A simulated network that loses, delays and repeats messages. It never makes one up or alters it.
 import random
-import ./messages { Message, Paddy }
+import ./messages { Message, Paddy, Token }
 import ./scenario { Percent, Scenario }
 
 // The number of seconds that a message takes if it isn't delayed.
@@ -13,6 +13,8 @@ pub type Network {
   rng: random.Rng,
   arrivals: Map<Int, List<Packet>> = Map(),  // The key is the time that they arrive.
   pub readonly is_cut_off: List<Bool>,       // There's a flag for each paddy.
+  // For each paddy, the latest token to whose announcement its answer has arrived or is on its way.
+  pub readonly answered: List<Token?>,
   pub readonly traffic: Traffic = Traffic {},
 }
 
@@ -25,7 +27,7 @@ pub spec fn Network.carries(self, message: Message) -> Bool {
 pub fn Network.new(paddies: Size, take rng: random.Rng) -> Network {
   claim every message: Message { not result.carries(message) }
 
-  Network { rng, is_cut_off: List.filled(paddies, false) }
+  Network { rng, is_cut_off: List.filled(paddies, false), answered: List.filled(paddies, none) }
 }
 
 pub fn Network.set_cut_off(edit self, paddy: Paddy, is_cut_off: Bool) {
@@ -62,6 +64,8 @@ fn Network.send_packet(edit self, scenario: Scenario, now: Int, sender: Paddy, p
     @traffic.lost += 1
     return
   }
+
+  if packet.message is :witness(token, by) { @answered[by] = token }
 
   var arrival = now + latency
   if @strikes(faults.late) {

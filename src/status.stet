@@ -56,8 +56,7 @@ fn pause_reason(ring: Ring, network: Network, token_age: Int) -> Reason {
   token = ring.newest
   holder = ring.sluices[token.holder]
   has_taken = holder.controller.memory.latest == token
-  is_forgotten = has_taken and holder.controller.role is not :asking(_)
-  if holder.is_up and not is_forgotten and not is_given_up(ring) {
+  if can_use_token(ring, network) {
     if token_age < handover_seconds { return :handover(token.holder) }
     if has_taken { return :unwitnessed(token.holder) }
     if ring.delivery is :missed { return :token_missed(token.holder) }
@@ -74,10 +73,32 @@ fn pause_reason(ring: Ring, network: Network, token_age: Int) -> Reason {
   }
 
   if not holder.is_up { return :holder_down(token.holder) }
+  proof renounced_or_witnessable(ring, network)
   if is_given_up(ring) { :proposer_crashed } else { :lost_in_crash(token.holder) }
 }
 
-// Whether the newest token's holder, or too many of its witnesses, have agreed to replace it.
+// An answer counts unless it was lost, even if its sender has approved a later proposal since.
+fn can_use_token(ring: Ring, network: Network) -> Bool {
+  proved require every sluice in ring.sluices { not sluice.is_open }
+  claim result == is_usable(ring, network)
+
+  token = ring.newest
+  holder = ring.sluices[token.holder]
+  is_forgotten =
+    holder.controller.memory.latest == token and holder.controller.role is not :asking(_)
+  if not holder.is_up or is_forgotten or holder.controller.memory.promised > token.generation {
+    return false
+  }
+
+  witnesses = ring.sluices.count(sluice => {
+    sluice.controller.memory.promised <= token.generation
+      or network.answered[sluice.controller.paddy] == token
+  })
+
+  2 * witnesses > ring.sluices.size
+}
+
+// Whether the newest token's holder, or at least half of the paddies, have agreed to replace it.
 fn is_given_up(ring: Ring) -> Bool {
   claim result == is_renounced(ring)
 

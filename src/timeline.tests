@@ -199,6 +199,8 @@ test "the timeline has every event, in order and under its own second" (seed: In
   expect Timeline.of(scenario).events == events
 }
 
+const max_delay = 30
+
 // Watches a run, and remembers what it takes to judge a reason. It shares no code with status.stet.
 type Onlooker {
   simulation: Simulation,
@@ -235,6 +237,21 @@ fn Onlooker.is_linked(self, paddy: Int) -> Bool {
   not @cuts.any(cut => cut.paddy == paddy and cut.start < @simulation.now <= cut.end)
 }
 
+// Whether the newest token's holder has this paddy's answer, or will once the network has emptied.
+fn Onlooker.is_answer_due(self, paddy: Int) -> Bool {
+  token = @simulation.ring.newest
+  :asking(witnesses) = @simulation.ring.sluices[token.holder].controller.role else return false
+  if witnesses.has(paddy) { return true }
+
+  var network = copy @simulation.network
+  for wait in 0..=2 * max_delay {
+    packets = network.take_arrivals(@simulation.now + wait)
+    if packets.any(packet => packet.message == :witness(token, paddy)) { return true }
+  }
+
+  false
+}
+
 fn is_most(flags: [Bool]) -> Bool { flags.count(it => it) > flags.count(it => not it) }
 
 // Returns who has approved this paddy's proposal, if it's up and no token has overtaken that.
@@ -258,7 +275,10 @@ fn Onlooker.believes(self, reason: Reason) -> Bool {
   is_usable = holder.is_up
     and not @dropped_tokens.has(token)
     and promises[token.holder] <= token.generation
-    and is_most(promises.map(promised => promised <= token.generation))
+    and is_most(List.filled_by(sluices.size, paddy => {
+      promises[paddy] <= token.generation or @is_answer_due(paddy)
+    }))
+
   match reason {
     :too_few_up | :too_few_reachable => false
     :handover(to) => to == token.holder and is_usable and @token_age < 3
@@ -287,8 +307,10 @@ fn Onlooker.believes(self, reason: Reason) -> Bool {
       and not approvals[gate]
       and sluices[proposer].controller.role is :proposing(poll)
       and gate == poll.latest.holder
-    :proposer_crashed =>
-      promises.max() is some(last) and last > token.generation and @dropped_proposals.has(last)
+    :proposer_crashed => not is_usable
+      and promises.max() is some(last)
+      and last > token.generation
+      and @dropped_proposals.has(last)
   }
 }
 
@@ -306,7 +328,7 @@ fn checked_reasons(
     outage(rng.below(paddies), start, start + rng.between(1, 100))
   })
 
-  faults = Faults { loss, repeat: 10, late: 20, max_delay: 30, crash_every: 100, max_downtime: 30 }
+  faults = Faults { loss, repeat: 10, late: 20, max_delay, crash_every: 100, max_downtime: 30 }
   scenario = Scenario {
     plan: Plan { paddies, turn_seconds: 5, shut_seconds },
     seconds: 2000,

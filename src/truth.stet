@@ -33,19 +33,19 @@ pub spec fn Reason.is_true_of(self, ring: Ring, network: Network, token_age: Int
   is_voting = any paddy in 0..ring.sluices.size { running_poll(ring, paddy) is not none }
   match self {
     :too_few_up | :too_few_reachable => true
-    :handover(to) => to == token.holder and is_usable(ring) and token_age < 3
+    :handover(to) => to == token.holder and is_usable(ring, network) and token_age < 3
     :token_late(to) => to == token.holder
-      and is_usable(ring)
+      and is_usable(ring, network)
       and token_age >= 3
       and not has_taken
       and ring.delivery == :pending
     :token_missed(paddy) => paddy == token.holder
-      and is_usable(ring)
+      and is_usable(ring, network)
       and token_age >= 3
       and not has_taken
       and ring.delivery == :missed
     :unwitnessed(paddy) =>
-      paddy == token.holder and is_usable(ring) and token_age >= 3 and has_taken
+      paddy == token.holder and is_usable(ring, network) and token_age >= 3 and has_taken
     :holder_down(paddy) => paddy == token.holder and not holder.is_up and not is_voting
     :lost_in_crash(paddy) => paddy == token.holder
       and holder.is_up
@@ -53,10 +53,10 @@ pub spec fn Reason.is_true_of(self, ring: Ring, network: Network, token_age: Int
       and not is_holding(holder.controller)
       and not is_renounced(ring)
       and not is_voting
-    :voting(proposer) => not is_usable(ring)
+    :voting(proposer) => not is_usable(ring, network)
       and leading_poll(ring, network, proposer) is some(poll)
       and not lacks_only_confirmation(poll)
-    :unconfirmed(proposer, gate) => not is_usable(ring)
+    :unconfirmed(proposer, gate) => not is_usable(ring, network)
       and leading_poll(ring, network, proposer) is some(poll)
       and lacks_only_confirmation(poll)
       and gate == poll.latest.holder
@@ -78,17 +78,44 @@ pub spec fn lacks_only_links(ring: Ring, network: Network) -> Bool {
 }
 
 // The newest token's holder is up, and either holds it or would take it. It can get its witnesses.
-pub spec fn is_usable(ring: Ring) -> Bool {
+pub spec fn is_usable(ring: Ring, network: Network) -> Bool {
   holder = ring.sluices.get(ring.newest.holder) else return false
   holder.is_up
     and (holder.controller.memory.latest != ring.newest or is_holding(holder.controller))
-    and not is_renounced(ring)
+    and holder.controller.memory.promised <= ring.newest.generation
+    and is_majority(possible_witnesses(ring, network))
 }
 
-// A proposal has won over the newest token's holder, or left no majority that would witness it.
+// Flags each paddy that hasn't approved a later proposal, or whose answer to the newest token has
+// arrived or is on its way.
+pub spec fn possible_witnesses(ring: Ring, network: Network) -> [Bool] {
+  ring.sluices.map(sluice => {
+    sluice.controller.memory.promised <= ring.newest.generation
+      or (network.answered.get(sluice.controller.paddy) is some(token) and token == ring.newest)
+  })
+}
+
+// A proposal has won over the newest token's holder, or at least half of the paddies.
 pub spec fn is_renounced(ring: Ring) -> Bool {
   moved_on = ring.sluices.map(sluice => sluice.controller.memory.promised > ring.newest.generation)
   moved_on.get(ring.newest.holder) == true or 2 * moved_on.count(flag => flag) >= ring.sluices.size
+}
+
+// Whoever can't witness the token has approved a later proposal.
+proof fn renounced_or_witnessable(ring: Ring, network: Network) {
+  claim is_renounced(ring) or is_majority(possible_witnesses(ring, network))
+
+  moved_on = ring.sluices.map(sluice => sluice.controller.memory.promised > ring.newest.generation)
+  flags_cover(moved_on, possible_witnesses(ring, network))
+}
+
+proof fn flags_cover(these: [Bool], those: [Bool]) {
+  require these.size == those.size, every i in 0..these.size { these[i] or those[i] }
+  claim these.count(flag => flag) + those.count(flag => flag) >= these.size
+
+  if these.size > 0 {
+    flags_cover(these[..these.size - 1], those[..those.size - 1])
+  }
 }
 
 // The paddy's poll, if it's up and proposing, and no token has overtaken its proposal.
