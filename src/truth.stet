@@ -60,7 +60,8 @@ pub spec fn Reason.is_true_of(self, ring: Ring, network: Network, token_age: Int
       and leading_poll(ring, network, proposer) is some(poll)
       and lacks_only_confirmation(poll)
       and gate == poll.latest.holder
-    :proposer_crashed => holder.is_up and is_renounced(ring) and not is_voting
+    :proposer_crashed =>
+      not is_usable(ring, network) and holder.is_up and is_renounced(ring) and not is_voting
   }
 }
 
