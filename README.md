@@ -83,7 +83,9 @@ them all. A bad option exits with 2.
    latest turn that it knows of. A paddy that's watering answers only when its turn is over.
 5. **Replace only when it's confirmed.** The proposer needs a majority, and the approval of the
    latest reported turn's holder. That's the only gate that could be open or still open, since any
-   later turn can no longer get a majority. It waits for that answer however long it takes.
+   later turn can no longer get a majority. It waits for that answer however long it takes. If that
+   holder hasn't opened its gate or crashed since it took the token, it gets the new one, in the same
+   lap. Otherwise the next paddy that approved does.
 6. **Restart, then shut.** Across a crash, a controller remembers only the latest turn and the latest
    proposal that it agreed to. It restarts with no token. If its gate is open, it closes it, and
    sends and answers nothing until the gate is seated.
@@ -114,7 +116,7 @@ crashes, and however fast each clock runs (src/ring.stet, src/conduct.stet and s
 - A crash leaves the gate as it was, and the controller does nothing until it restarts, with its memory
   and no token. An open gate then starts its closing from the beginning, and a shut one stays shut.
 - A paddy has at most one turn in a lap. A new lap begins whenever the token goes back to a
-  lower-numbered paddy, or to the same one.
+  lower-numbered paddy, or to the same one, unless it gives again a turn that was reported as unused.
 - A turn's allowed length is fixed when the gate opens. Without `--make-up` it's the paddy's share.
 - With `--make-up TIME`, it's what the paddy is owed: one share for each lap, this one included, less
   its meter's reading. But it's at least half a share, and at most a share plus TIME. So a turn is
@@ -148,22 +150,34 @@ tested.
   that its controller goes by.
 - A replacement is noted exactly when one happens, with the paddy that really proposed it and the one
   that really confirmed. Its count of approvals is a majority, and no more than really said yes.
-- A pause is blamed on too few controllers exactly when no majority is up.
+- A pause is blamed on too few controllers being up exactly when no majority is. It's blamed on too few
+  being reachable exactly when a majority is up, but those that are up and not cut off aren't one, and
+  the canal has more than one paddy.
 - A pause that's blamed on the token or its holder names the real holder. One that's blamed on a vote
-  names the proposer with the most approvals, of those that are up and haven't been overtaken by a newer
-  token. A proposer's crash is blamed only if no such proposer is left.
+  names a proposer that's up and hasn't been overtaken by a newer token. Of those, it names one that's
+  cut off only if all are, and then goes by the most approvals and the lowest number. A proposer's crash
+  is blamed only if no such proposer is left.
+- Neither a vote nor a proposer's crash is blamed while the token can still be used: its holder is up,
+  hasn't given it up or lost it, and a majority either hasn't approved a later proposal or has sent an
+  answer that wasn't lost.
 - A token is called lost or delayed only if no copy has reached its holder. It's called missed only if
   copies did, and all of them came while the controller was down.
 
-It isn't proved that the reason given for a pause is what held the water up. A pause can be blamed on a
-vote, or on a proposer's crash, while the holder is just waiting for late answers and then waters with
-the token that it had (REVIEWS.md).
+These go by the network's record of who is cut off and whose answers weren't lost, which is only tested.
+It isn't proved that the reason given for a pause is what held the water up.
 
 ## What's only tested
 
 - Once faults clear, every paddy gets its turn again, in order. This is tried on rings of up to seven
   after random faults, after drawn crashes and cuts, and after outages that last a day. That each gets
   a turn is also tried after hostile schedules with wild clocks, and on rings of 9 and 100.
+- With only `--crash` and `--cut` for faults, a paddy that's never down or cut off isn't skipped, so long
+  as at most half of the paddies have outages. If more do, it can be, but only after it has agreed to a
+  later proposal than the others go by. That's the open question in NOTES.md.
+- A holder that confirms before it has opened its gate or crashed keeps its turn, whatever the faults.
+- No pause is blamed on a vote or a proposer's crash while the holder is up and goes on to water with
+  the token that it has.
+- Thousands of scripted outages take about as long to simulate as none (test/outages.sh).
 - With `--make-up`, once faults clear, every paddy is paid all that it's owed. This is tried on rings of
   up to five after drawn faults, where each lap has to pay all that it may, and on a ring of 100.
 - That each paddy gets the share that was set for it, and that the run starts in lap 1.

@@ -1,5 +1,8 @@
 # Reviews
 
+Bugs 1 to 3 have since been fixed, and the owner has decided the questions below. NOTES.md has today's
+rules.
+
 ## 2027-01-06, of cab9434
 
 Two bugs: one of speed, and a small one in the reason for a pause. Neither affects who gets water.
