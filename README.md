@@ -69,7 +69,7 @@ motor partway, and the closing starts over:
 NOTES.md has the exact rules for laps, for a turn's length, for closing and for those columns.
 
 There are no faults unless you ask for them, and the same options give the same run. `--help` lists
-them all. A bad option exits with 2.
+them all. A bad option exits with 2, and the message names it.
 
 ## The rules that a controller follows
 
@@ -173,7 +173,7 @@ It isn't proved that the reason given for a pause is what held the water up.
   a turn is also tried after hostile schedules with wild clocks, and on rings of 9 and 100.
 - With only `--crash` and `--cut` for faults, a paddy that's never down or cut off isn't skipped, so long
   as at most half of the paddies have outages. If more do, it can be, but only after it has agreed to a
-  later proposal than the others go by. That's the open question in NOTES.md.
+  later proposal than the others go by. That's rare, and `--make-up` repays the turn.
 - A holder that confirms before it has opened its gate or crashed keeps its turn, whatever the faults.
 - No pause is blamed on a vote or a proposer's crash while the holder is up and goes on to water with
   the token that it has.

@@ -307,7 +307,7 @@ fn skips_in(scenario: Scenario, seconds: Int) -> List<Skip> {
   skips
 }
 
-// The exception is the open question in NOTES.md.
+// This is rule 12 in NOTES.md, with its exception.
 test "a paddy with no outage isn't skipped, unless most have one and miss a proposal that it heard" (
   paddies: FewPaddies,
   turn_seconds: Short,
