@@ -46,6 +46,7 @@ test "an option that's out of range is refused" with scenarios {
     ("--turn 0s", "--turn: has to be whole seconds"),
     ("--crash 6@1m+1m", "--crash names a paddy that isn't on the canal"),
     ("--cut 6@1m+1m", "--cut names a paddy that isn't on the canal"),
+    ("--paddies 3 --cut 4@1m+1m", "--cut names a paddy that isn't on the canal"),
     ("--crash 0@1m+1m", "has to be PADDY@START+LENGTH"),
     ("--crash 1", "has to be PADDY@START+LENGTH"),
     ("--crash 1@1500ms+1m", "has to be PADDY@START+LENGTH"),

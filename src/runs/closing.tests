@@ -137,6 +137,37 @@ test "a crash stops the motor, and the closing starts over" with scenarios {
   )
 }
 
+test "a crash in the very second that the gate would be shut leaves it open" with scenarios {
+  expect_report(
+    "--paddies 3 --for 15m --shut-time 10s --crash 1@10m2s+5s",
+    """
+         Time  Length  What happened
+      0:00:00      2s  pause: handing over to paddy 1
+      0:00:02   9m50s  paddy 1 waters
+      0:09:52     10s  paddy 1's gate is closing
+      0:10:02          * paddy 1 crashes
+      0:10:02      5s  paddy 1 keeps drawing: its gate was left open, so the others wait
+      0:10:07          * paddy 1 restarts
+      0:10:07     10s  paddy 1's gate is closing
+      0:10:17     13s  pause: paddy 1 lost the token when it crashed
+      0:10:30      2s  pause: paddy 2 is collecting approvals for a new token
+      0:10:32          * paddy 2 replaces the token: 3 approved, and paddy 1 confirmed its gate shut
+      0:10:32      3s  pause: handing over to paddy 2
+      0:10:35   4m25s  paddy 2 waters
+
+      Paddy  Turns  Drew for  Of that, left open
+          1      1    10m15s                  5s
+          2      1     4m25s                  0s
+          3      0        0s                  0s
+
+      Paused for: 20s
+      Tokens replaced: 1
+      Messages: 696 sent, 0 lost, 0 delayed, 0 repeated
+
+      """,
+  )
+}
+
 test "a restart with a shut gate closes nothing" with scenarios {
   expect_report(
     "--paddies 3 --for 12m --shut-time 30s --crash 3@1m+2m",

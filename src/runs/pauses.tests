@@ -85,6 +85,57 @@ test "a vote that can't reach a majority isn't reported as progress" with scenar
   )
 }
 
+test "a lone paddy that's cut off pauses only to hand over" with scenarios {
+  expect_report(
+    "--paddies 1 --turn 1m --for 3m --cut 1@30s+2m",
+    """
+         Time  Length  What happened
+      0:00:00      1m  paddy 1 waters
+      0:00:30          * paddy 1 is cut off from the network
+      0:01:00      1s  pause: handing over to paddy 1
+      0:01:01      1m  paddy 1 waters
+      0:02:01      1s  pause: handing over to paddy 1
+      0:02:02     58s  paddy 1 waters
+      0:02:30          * paddy 1 is reconnected
+
+      Paddy  Turns  Drew for  Of that, left open
+          1      3     2m58s                  0s
+
+      Paused for: 2s
+      Tokens replaced: 0
+      Messages: 0 sent, 0 lost, 0 delayed, 0 repeated
+
+      """,
+  )
+}
+
+test "a token that was missed is sent again, and isn't replaced" with scenarios {
+  expect_report(
+    "--paddies 3 --for 12m --crash 2@10m2s+3s",
+    """
+         Time  Length  What happened
+      0:00:00      2s  pause: handing over to paddy 1
+      0:00:02     10m  paddy 1 waters
+      0:10:02          * paddy 2 crashes
+      0:10:02      3s  pause: the token went to paddy 2, whose controller is down
+      0:10:05          * paddy 2 restarts
+      0:10:05      3s  pause: paddy 2 missed the token while its controller was down
+      0:10:08      2s  pause: paddy 2 has the token, but hasn't heard from a majority
+      0:10:10   1m50s  paddy 2 waters
+
+      Paddy  Turns  Drew for  Of that, left open
+          1      1       10m                  0s
+          2      1     1m50s                  0s
+          3      0        0s                  0s
+
+      Paused for: 10s
+      Tokens replaced: 0
+      Messages: 570 sent, 0 lost, 0 delayed, 0 repeated
+
+      """,
+  )
+}
+
 // Each crash begins just as the token arrives. A lone paddy passes it to itself.
 test "a token that came while its controller was down isn't blamed on the network" with scenarios {
   outage = each("--paddies 3 --crash 2@23s+2s", "--paddies 1 --crash 1@21s+3s")
@@ -161,6 +212,41 @@ test "a proposer's crash isn't blamed while the token is still good" with scenar
       Paused for: 2m21s
       Tokens replaced: 1
       Messages: 772 sent, 0 lost, 630 delayed, 0 repeated
+
+      """,
+  )
+}
+
+test "a vote that a crash ends is blamed on that crash once the holder is up" with scenarios {
+  expect_report(
+    "--for 13m --crash 2@9m50s+45s --crash 1@10m34s+1s",
+    """
+         Time  Length  What happened
+      0:00:00      2s  pause: handing over to paddy 1
+      0:00:02     10m  paddy 1 waters
+      0:09:50          * paddy 2 crashes
+      0:10:02     30s  pause: the token went to paddy 2, whose controller is down
+      0:10:32      2s  pause: paddy 1 is collecting approvals for a new token
+      0:10:34          * paddy 1 crashes
+      0:10:34      1s  pause: the token went to paddy 2, whose controller is down
+      0:10:35          * paddy 1 restarts
+      0:10:35          * paddy 2 restarts
+      0:10:35     29s  pause: the controller that was replacing the token crashed
+      0:11:04      2s  pause: paddy 1 is collecting approvals for a new token
+      0:11:06          * paddy 1 replaces the token: 5 approved, and paddy 1 confirmed its gate shut
+      0:11:06      3s  pause: handing over to paddy 2
+      0:11:09   1m51s  paddy 2 waters
+
+      Paddy  Turns  Drew for  Of that, left open
+          1      1       10m                  0s
+          2      1     1m51s                  0s
+          3      0        0s                  0s
+          4      0        0s                  0s
+          5      0        0s                  0s
+
+      Paused for: 1m9s
+      Tokens replaced: 1
+      Messages: 1160 sent, 0 lost, 0 delayed, 0 repeated
 
       """,
   )

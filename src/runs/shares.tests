@@ -208,6 +208,56 @@ test "a paddy that was cut off for whole laps is due a share for each" with scen
   )
 }
 
+test "a healthy paddy that's skipped while most have outages is repaid in the next lap"
+    with scenarios {
+  expect_report(
+    "--turn 100s --for 14m --make-up 100s --cut 5@0s+86s --cut 5@87s+76s --cut 4@56s+34s --cut 3@27s+60s",
+    """
+         Time  Length  What happened
+      0:00:00          * paddy 5 is cut off from the network
+      0:00:00      2s  pause: handing over to paddy 1
+      0:00:02   1m40s  paddy 1 waters
+      0:00:27          * paddy 3 is cut off from the network
+      0:00:56          * paddy 4 is cut off from the network
+      0:01:26          * paddy 5 is reconnected
+      0:01:27          * paddy 3 is reconnected
+      0:01:27          * paddy 5 is cut off from the network
+      0:01:30          * paddy 4 is reconnected
+      0:01:42      6s  pause: paddy 4 is collecting approvals for a new token
+      0:01:48          * paddy 4 replaces the token: 3 approved, and paddy 1 confirmed its gate shut
+      0:01:48      3s  pause: handing over to paddy 3
+      0:01:51   1m40s  paddy 3 waters
+      0:02:43          * paddy 5 is reconnected
+      0:03:31      5s  pause: paddy 2 has a majority, but paddy 3 hasn't confirmed that its gate is shut
+      0:03:36          * paddy 2 replaces the token: 5 approved, and paddy 3 confirmed its gate shut
+      0:03:36      3s  pause: handing over to paddy 4
+      0:03:39   1m40s  paddy 4 waters
+      0:05:19      3s  pause: handing over to paddy 5
+      0:05:22   1m40s  paddy 5 waters
+      0:07:02      3s  pause: handing over to paddy 1
+      0:07:05   1m40s  paddy 1 waters
+      0:08:45      3s  pause: handing over to paddy 2
+      0:08:48   3m20s  paddy 2 waters, allowed 3m20s as it's behind
+      0:12:08      3s  pause: handing over to paddy 3
+      0:12:11   1m40s  paddy 3 waters
+      0:13:51      3s  pause: handing over to paddy 4
+      0:13:54      6s  paddy 4 waters
+
+      Paddy  Turns  Drew for  Of that, left open  Share   Owed  Longest dry
+          1      2     3m20s                  0s  1m40s     0s        5m23s
+          2      1     3m20s                  0s  1m40s     0s        8m48s
+          3      2     3m20s                  0s  1m40s     0s        8m40s
+          4      2     1m46s                  0s  1m40s  1m34s        8m35s
+          5      1     1m40s                  0s  1m40s     0s        6m58s
+
+      Paused for: 34s
+      Tokens replaced: 2
+      Messages: 1460 sent, 188 lost, 0 delayed, 0 repeated
+
+      """,
+  )
+}
+
 test "each turn of a lone paddy is a lap" with scenarios {
   expect_report(
     "--paddies 1 --turn 1m --for 4m --make-up 20s --crash 1@10s+5s",

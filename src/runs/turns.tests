@@ -70,6 +70,40 @@ test "scripted crashes and cuts are reported with the pauses that they cause" wi
   )
 }
 
+test "outages that overlap or touch are reported as one" with scenarios {
+  expect_report(
+    "--paddies 3 --for 25m --crash 2@12m+2m --crash 2@13m+3m --cut 3@1m+1m --cut 3@2m+1m",
+    """
+         Time  Length  What happened
+      0:00:00      2s  pause: handing over to paddy 1
+      0:00:02     10m  paddy 1 waters
+      0:01:00          * paddy 3 is cut off from the network
+      0:03:00          * paddy 3 is reconnected
+      0:10:02      3s  pause: paddy 3 has a majority, but paddy 1 hasn't confirmed that its gate is shut
+      0:10:05          * paddy 3 replaces the token: 3 approved, and paddy 1 confirmed its gate shut
+      0:10:05      3s  pause: handing over to paddy 2
+      0:10:08   1m52s  paddy 2 waters
+      0:12:00          * paddy 2 crashes
+      0:12:00      4m  paddy 2 keeps drawing: its gate was left open, so the others wait
+      0:16:00          * paddy 2 restarts
+      0:16:00      3s  pause: paddy 3 has a majority, but paddy 2 hasn't confirmed that its gate is shut
+      0:16:03          * paddy 3 replaces the token: 3 approved, and paddy 2 confirmed its gate shut
+      0:16:03      3s  pause: handing over to paddy 3
+      0:16:06   8m54s  paddy 3 waters
+
+      Paddy  Turns  Drew for  Of that, left open
+          1      1       10m                  0s
+          2      1     5m52s                  4m
+          3      1     8m54s                  0s
+
+      Paused for: 14s
+      Tokens replaced: 2
+      Messages: 1233 sent, 60 lost, 0 delayed, 0 repeated
+
+      """,
+  )
+}
+
 test "a paddy whose token is replaced just as it arrives keeps its turn" with scenarios {
   expect_report(
     "--for 25m --make-up 10m --cut 3@9m+1m",
@@ -165,6 +199,35 @@ test "a paddy that crashes after taking the token waits for the next lap" with s
       Paused for: 44s
       Tokens replaced: 1
       Messages: 1176 sent, 0 lost, 0 delayed, 0 repeated
+
+      """,
+  )
+}
+
+test "the first paddy has to confirm, even if it was down from the start" with scenarios {
+  expect_report(
+    "--paddies 3 --for 15m --crash 1@0s+2m",
+    """
+         Time  Length  What happened
+      0:00:00          * paddy 1 crashes
+      0:00:00     32s  pause: the token went to paddy 1, whose controller is down
+      0:00:32      2s  pause: paddy 2 is collecting approvals for a new token
+      0:00:34   1m30s  pause: paddy 2 has a majority, but paddy 1 hasn't confirmed that its gate is shut
+      0:02:00          * paddy 1 restarts
+      0:02:04          * paddy 2 replaces the token: 3 approved, and paddy 1 confirmed its gate shut
+      0:02:04      3s  pause: handing over to paddy 2
+      0:02:07     10m  paddy 2 waters
+      0:12:07      3s  pause: handing over to paddy 3
+      0:12:10   2m50s  paddy 3 waters
+
+      Paddy  Turns  Drew for  Of that, left open
+          1      0        0s                  0s
+          2      1       10m                  0s
+          3      1     2m50s                  0s
+
+      Paused for: 2m10s
+      Tokens replaced: 1
+      Messages: 675 sent, 0 lost, 0 delayed, 0 repeated
 
       """,
   )
