@@ -13,6 +13,7 @@
 //
 // Lost water is made up from the token's lap and the gate's meter alone. There's no debt to
 // remember or to pass on, so no crash or repeated message can have one paid twice.
+import ./canal { Plan, Positive }
 import ./conduct { Step, is_new, is_well_formed }
 import ./messages { Generation, Message, Paddy, Token, first_token }
 import ./ration { Ration }
@@ -23,21 +24,6 @@ const resend_interval = 5  // between repeats of a message that may have been lo
 const silence_limit = 30   // before the token seems lost
 const stagger = 3          // added to that for each place after the holder, to keep rivals apart
 const grace_period = 15    // before a replacement skips the paddy that's next in line
-
-pub type Positive = Int where it >= 1
-
-// Every controller on the canal is set up from the same plan, and keeps only its own part of it.
-pub data Plan {
-  paddies: Positive,
-  turn_seconds: Positive,  // The share of a paddy that isn't in `shares`.
-  shares: Map<Paddy, Positive> = Map(),
-  make_up: Positive? = none,
-  shut_seconds: Size = 0,  // How long every gate takes to close.
-}
-
-pub fn Plan.ration(self, paddy: Paddy) -> Ration {
-  Ration { share: @shares.get(paddy) else @turn_seconds, make_up: @make_up }
-}
 
 // All that a controller remembers across a crash.
 pub data Memory {
@@ -80,7 +66,7 @@ pub type Controller {
 // Returns a newly installed controller. The first paddy starts with the token.
 pub fn Controller.new(plan: Plan, paddy: Paddy) -> Controller {
   claim result.paddies == plan.paddies and result.paddy == paddy and is_new(result)
-  claim result.ration == plan.ration(paddy) and result.shut_seconds == plan.shut_seconds
+  claim result.ration == Ration.new(plan, paddy) and result.shut_seconds == plan.shut_seconds
 
   memory = Memory { promised: first_token.generation, latest: first_token }
   idle = Controller.restarted(plan, paddy, memory, is_open: false)
@@ -101,7 +87,7 @@ pub fn Controller.restarted(plan: Plan, paddy: Paddy, memory: Memory, is_open: B
   Controller {
     paddies: plan.paddies,
     paddy,
-    ration: plan.ration(paddy),
+    ration: Ration.new(plan, paddy),
     shut_seconds: plan.shut_seconds,
     memory,
     role: if is_open and plan.shut_seconds > 0 { :recovering } else { :waiting },

@@ -1,4 +1,4 @@
-import ./controller { Plan }
+import ./canal { Plan }
 import ./messages { Token, first_token }
 import ./outages { Outages }
 import ./scenario { Faults, Outage }

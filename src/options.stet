@@ -1,7 +1,7 @@
 // The command line, and the scenario that it describes.
 import cli
 import time
-import ./controller { Plan }
+import ./canal { Plan }
 import ./scenario { Faults, Outage, Percent, Scenario }
 
 // No list can be longer than that, though memory runs out much sooner.

@@ -1,9 +1,14 @@
 // How much water one paddy gets. All amounts are seconds with the gate open.
-import ./controller { Positive }
+import ./canal { Plan, Positive }
+import ./messages { Paddy }
 
 pub data Ration {
   share: Positive,
   make_up: Positive? = none,  // How much longer than its share a turn may be, if water is made up.
+}
+
+pub fn Ration.new(plan: Plan, paddy: Paddy) -> Ration {
+  Ration { share: plan.shares.get(paddy) else plan.turn_seconds, make_up: plan.make_up }
 }
 
 // Returns what the paddy is due for that many laps, less what it has drawn. A long share that's

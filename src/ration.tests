@@ -1,6 +1,5 @@
 // These tests follow the water through whole runs, and keep their own books from the gates.
 import time
-import ./controller { Plan }
 import ./report { report }
 import ./scenario { Faults, Outage, Percent, Scenario }
 import ./simulation { Simulation }

@@ -1,10 +1,11 @@
 // Puts a run's timeline into words. People count paddies from 1.
 import unicode
-import ./controller { Plan }
+import ./canal { Plan }
 import ./messages { Paddy }
 import ./simulation { Event }
 import ./status { Reason, Status }
 import ./timeline { Span, Timeline, seconds_drawn }
+import ./ration { Ration }
 
 pub fn report(plan: Plan, timeline: Timeline) -> Text {
   [history(plan, timeline), totals_by_paddy(plan, timeline), summary(timeline)].join("\n")
@@ -69,7 +70,7 @@ fn totals_by_paddy(plan: Plan, timeline: Timeline) -> Text {
       length_text(totals.left_open),
     ]
     if shows_shares {
-      ration = plan.ration(paddy)
+      ration = Ration.new(plan, paddy)
       row.append([
         length_text(ration.share),
         length_text(ration.owed(shares_due(paddy, last_turn), totals.drew)),
@@ -106,7 +107,7 @@ fn name(paddy: Paddy) -> Text { "paddy {paddy + 1}" }
 
 fn status_text(plan: Plan, status: Status) -> Text {
   match status {
-    :watering(paddy, _, allowed) => turn_text(paddy, allowed, plan.ration(paddy).share)
+    :watering(paddy, _, allowed) => turn_text(paddy, allowed, Ration.new(plan, paddy).share)
     :closing(paddy) => "{name(paddy)}'s gate is closing"
     :left_open(paddy) => "{name(paddy)} keeps drawing: its gate was left open, so the others wait"
     :paused(reason) => "pause: {reason_text(reason)}"

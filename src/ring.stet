@@ -1,12 +1,14 @@
 // The whole canal: every controller with its gate. The caller decides what happens next, in any
 // order: which controller ticks, crashes or restarts, and which message arrives where. So the
 // claims here hold whatever the network does, and however fast each controller's clock runs.
+import ./canal { Plan }
 import ./conduct { Step, is_majority }
-import ./controller { Controller, Plan }
+import ./controller { Controller }
 import ./laps { has_reached, is_further }
 import ./messages { Message, Paddy, Token, first_token }
 import ./safety { World }
 import ./schedule { has_ticked, shuts_at }
+import ./ration { Ration }
 
 pub data Sluice {
   controller: Controller,
@@ -64,7 +66,9 @@ pub type Ring {
 
   // Each controller goes by its own paddy's ration, even after a crash.
   claim @sluices.size == @plan.paddies
-  claim every paddy, sluice in @sluices { sluice.controller.ration == @plan.ration(paddy) }
+  claim every paddy, sluice in @sluices {
+    sluice.controller.ration == Ration.new(@plan, paddy)
+  }
   claim every sluice in @sluices { sluice.controller.shut_seconds == @plan.shut_seconds }
 
   // A shut gate has no closing to its credit.
@@ -146,12 +150,12 @@ pub fn Ring.tick(edit self, paddy: Paddy) -> Message? {
   claim if @sluices[paddy].allowed() is some(allowed) {
     allowed
       == ((old @sluices[paddy]).allowed()
-        else @plan.ration(paddy).allowance(@newest.lap, @sluices[paddy].meter))
+        else Ration.new(@plan, paddy).allowance(@newest.lap, @sluices[paddy].meter))
   }
 
   // Water is never made up twice. A long turn can't take a paddy past what it's due in this lap.
   claim if not old @sluices[paddy].is_open and @sluices[paddy].allowed() is some(allowed) {
-    share = @plan.ration(paddy).share
+    share = Ration.new(@plan, paddy).share
     allowed <= share or @sluices[paddy].meter + allowed <= @newest.lap * share
   }
 

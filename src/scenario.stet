@@ -1,5 +1,5 @@
 // What a run simulates. All times are in seconds from its start.
-import ./controller { Plan, Positive }
+import ./canal { Plan, Positive }
 import ./messages { Paddy }
 
 pub type Percent = Int where 0 <= it <= 100, "has to be from 0 to 100"

@@ -1,4 +1,4 @@
-import ./controller { Plan }
+import ./canal { Plan }
 import ./scenario { Faults, Outage, Percent }
 
 const calm = Scenario { plan: Plan { paddies: 5, turn_seconds: 20 }, seconds: 1 }

@@ -1,5 +1,5 @@
 import random
-import ./controller { Plan }
+import ./canal { Plan }
 import ./messages { Generation, Token }
 import ./scenario { Faults, Outage, Percent }
 import ./status { Reason }
