@@ -1,7 +1,7 @@
 // A simulated network that loses, delays and repeats messages. It never makes one up or alters it.
 import random
 import ./messages { Message, Paddy, Token }
-import ./scenario { Percent, Scenario }
+import ./scenario { Faults, Percent }
 
 // The number of seconds that a message takes if it isn't delayed.
 pub const latency = 1
@@ -10,6 +10,7 @@ pub data Packet { to: Paddy, message: Message }
 pub data Traffic { sent: Int = 0, lost: Int = 0, delayed: Int = 0, repeated: Int = 0 }
 
 pub type Network {
+  faults: Faults,
   rng: random.Rng,
   arrivals: Map<Int, List<Packet>> = Map(),  // The key is the time that they arrive.
   pub readonly is_cut_off: List<Bool>,       // There's a flag for each paddy.
@@ -24,10 +25,15 @@ pub spec fn Network.carries(self, message: Message) -> Bool {
   }
 }
 
-pub fn Network.new(paddies: Size, take rng: random.Rng) -> Network {
+pub fn Network.new(paddies: Size, faults: Faults, take rng: random.Rng) -> Network {
   claim every message: Message { not result.carries(message) }
 
-  Network { rng, is_cut_off: List.filled(paddies, false), answered: List.filled(paddies, none) }
+  Network {
+    faults,
+    rng,
+    is_cut_off: List.filled(paddies, false),
+    answered: List.filled(paddies, none),
+  }
 }
 
 pub fn Network.set_cut_off(edit self, paddy: Paddy, is_cut_off: Bool) {
@@ -35,29 +41,29 @@ pub fn Network.set_cut_off(edit self, paddy: Paddy, is_cut_off: Bool) {
 }
 
 // Sends a message to its recipient, or else to everyone but the sender.
-pub fn Network.send(edit self, scenario: Scenario, now: Int, sender: Paddy, message: Message) {
+pub fn Network.send(edit self, now: Int, sender: Paddy, message: Message) {
   claim every other: Message {
     if @carries(other) { other == message or (old self).carries(other) }
   }
 
   if message.recipient() is some(to) {
-    @send_packet(scenario, now, sender, Packet { to, message })
+    @send_packet(now, sender, Packet { to, message })
     return
   }
 
-  for to in 0..scenario.plan.paddies {
-    if to != sender { @send_packet(scenario, now, sender, Packet { to, message }) }
+  for to in 0..@is_cut_off.size {
+    if to != sender { @send_packet(now, sender, Packet { to, message }) }
   }
 }
 
-fn Network.send_packet(edit self, scenario: Scenario, now: Int, sender: Paddy, packet: Packet) {
+fn Network.send_packet(edit self, now: Int, sender: Paddy, packet: Packet) {
   // What a controller sends to itself never touches the wire.
   if packet.to == sender {
     @schedule(now + latency, packet)
     return
   }
 
-  faults = scenario.faults_at(now)
+  faults = @faults.at(now)
   is_cut = @is_cut_off[sender] or @is_cut_off[packet.to]
   @traffic.sent += 1
   if is_cut or @strikes(faults.loss) {

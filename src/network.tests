@@ -1,18 +1,20 @@
-import ./canal { Plan }
 import ./messages { Token, first_token }
 import ./outages { Outages }
-import ./scenario { Faults, Outage }
+import ./scenario { Outage }
 
-const calm = Scenario { plan: Plan { paddies: 4, turn_seconds: 1 }, seconds: 1 }
-
-// Has the second paddy send one message, and returns when and where it arrives.
-fn arrivals_of(message: Message, scenario: Scenario, seed: Int = 1) -> List<(Int, Int)> {
-  var network = Network.new(4, random.new(seed)), arrivals = List<(Int, Int)>()
-  var cuts = Outages.new(4, scenario.cuts)
+// Has the second of four paddies send one message, and returns when and where it arrives.
+fn arrivals_of(
+  message: Message,
+  faults: Faults = Faults {},
+  seed: Int = 1,
+  cuts: [Outage] = [],
+) -> List<(Int, Int)> {
+  var network = Network.new(4, faults, random.new(seed)), arrivals = List<(Int, Int)>()
+  var outages = Outages.new(4, cuts)
   for now in 0..200 {
-    cuts.advance_to(now)
-    for paddy in 0..4 { network.set_cut_off(paddy, cuts.is_out(paddy)) }
-    if now == 0 { network.send(scenario, now, 1, message) }
+    outages.advance_to(now)
+    for paddy in 0..4 { network.set_cut_off(paddy, outages.is_out(paddy)) }
+    if now == 0 { network.send(now, 1, message) }
     for packet in network.take_arrivals(now) {
       expect packet.message == message
       arrivals.push((now, packet.to))
@@ -23,48 +25,40 @@ fn arrivals_of(message: Message, scenario: Scenario, seed: Int = 1) -> List<(Int
 }
 
 test "a calm network delivers each message once, a second later" {
-  expect arrivals_of(:pass(first_token), calm) == [(1, 0)]
-  expect arrivals_of(:announce(first_token), calm) == [(1, 0), (1, 2), (1, 3)]
+  expect arrivals_of(:pass(first_token)) == [(1, 0)]
+  expect arrivals_of(:announce(first_token)) == [(1, 0), (1, 2), (1, 3)]
 }
 
 test "messages are lost, delayed and repeated" (seed: Int) {
   message = Message.pass(first_token)
-  expect arrivals_of(message, Scenario { ..calm, faults: Faults { loss: 100 } }, seed).is_empty()
-
-  late = arrivals_of(message, Scenario { ..calm, faults: Faults { late: 100, max_delay: 3 } }, seed)
-  expect late is [(2..=4, 0)]
-
-  repeated = arrivals_of(message, Scenario { ..calm, faults: Faults { repeat: 100 } }, seed)
-  expect repeated is [(1, 0), (2..=61, 0)]
+  expect arrivals_of(message, Faults { loss: 100 }, seed).is_empty()
+  expect arrivals_of(message, Faults { late: 100, max_delay: 3 }, seed) is [(2..=4, 0)]
+  expect arrivals_of(message, Faults { repeat: 100 }, seed) is [(1, 0), (2..=61, 0)]
 }
 
 test "faults stop at their time" {
-  scenario = Scenario { ..calm, faults: Faults { loss: 100, until: 0 } }
-  expect arrivals_of(:pass(first_token), scenario) == [(1, 0)]
+  expect arrivals_of(:pass(first_token), Faults { loss: 100, until: 0 }) == [(1, 0)]
 }
 
 test "a controller that's cut off reaches only itself" {
-  one_cut = Scenario { ..calm, cuts: [Outage { paddy: 2, start: 0, end: 1 }] }
-  expect arrivals_of(:announce(first_token), one_cut) == [(1, 0), (1, 3)]
+  one_cut = [Outage { paddy: 2, start: 0, end: 1 }]
+  expect arrivals_of(:announce(first_token), cuts: one_cut) == [(1, 0), (1, 3)]
 
-  sender_cut = Scenario { ..calm, cuts: [Outage { paddy: 1, start: 0, end: 1 }] }
-  expect arrivals_of(:announce(first_token), sender_cut).is_empty()
-  expect arrivals_of(:pass(Token { ..first_token, holder: 1 }), sender_cut) == [(1, 1)]
+  sender_cut = [Outage { paddy: 1, start: 0, end: 1 }]
+  expect arrivals_of(:announce(first_token), cuts: sender_cut).is_empty()
+  expect arrivals_of(:pass(Token { ..first_token, holder: 1 }), cuts: sender_cut) == [(1, 1)]
 }
 
 test "a cut loses what's sent during it, but not what was already on its way" {
   (start, end, arrivals) = each((0, 1, 0), (1, 50, 1), (-50, 0, 1))
-  scenario = Scenario { ..calm, cuts: [Outage { paddy: each(0, 1), start, end }] }
-  expect arrivals_of(:pass(first_token), scenario).size == arrivals
+  cut = Outage { paddy: each(0, 1), start, end }
+  expect arrivals_of(:pass(first_token), cuts: [cut]).size == arrivals
 }
 
 // Sends that many different messages at once. Returns the times that each arrives, and the counts.
 fn burst(messages: Size, faults: Faults, seed: Int) -> (List<List<Int>>, Traffic) {
-  scenario = Scenario { ..calm, faults }
-  var network = Network.new(4, random.new(seed)), times = List.filled(messages, List<Int>())
-  for turn in 0..messages {
-    network.send(scenario, 0, 1, :pass(Token { ..first_token, turn }))
-  }
+  var network = Network.new(4, faults, random.new(seed)), times = List.filled(messages, List<Int>())
+  for turn in 0..messages { network.send(0, 1, :pass(Token { ..first_token, turn })) }
 
   for now in 0..=latency + 2 * faults.max_delay {
     for packet in network.take_arrivals(now) {

@@ -15,6 +15,10 @@ pub data Faults {
   until: Int? = none,  // No more strike from this time on.
 }
 
+pub fn Faults.at(self, now: Int) -> Faults {
+  if @until is some(end) and now >= end { Faults {} } else { self }
+}
+
 // A stretch of time in which one paddy's controller is out of action. `end` isn't part of it.
 pub data Outage { paddy: Paddy, start: Int, end: Int }
 
@@ -25,8 +29,4 @@ pub data Scenario {
   faults: Faults = Faults {},
   crashes: List<Outage> = [],
   cuts: List<Outage> = [],  // The controller runs, but whatever is sent to it or by it is lost.
-}
-
-pub fn Scenario.faults_at(self, now: Int) -> Faults {
-  if @faults.until is some(end) and now >= end { Faults {} } else { @faults }
 }

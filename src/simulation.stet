@@ -35,7 +35,7 @@ pub fn Simulation.new(take scenario: Scenario) -> Simulation {
   Simulation {
     ring: Ring.new(scenario.plan),
     // With a stream each, a change to the network's faults leaves the crashes as they were.
-    network: Network.new(scenario.plan.paddies, random.stream(scenario.seed, 0)),
+    network: Network.new(scenario.plan.paddies, scenario.faults, random.stream(scenario.seed, 0)),
     crash_rng: random.stream(scenario.seed, 1),
     scripted_crashes: Outages.new(scenario.plan.paddies, scenario.crashes),
     scripted_cuts: Outages.new(scenario.plan.paddies, scenario.cuts),
@@ -104,7 +104,7 @@ pub fn Simulation.step(edit self) -> List<Event> {
     invariant every paddy, was in old @ring.sluices { is_ready_to_tick(was, @ring.sluices[paddy]) }
 
     if @ring.deliver(packet.to, packet.message) is some(answer) {
-      @network.send(@scenario, @now, packet.to, answer)
+      @network.send(@now, packet.to, answer)
     }
   }
 
@@ -128,7 +128,7 @@ pub fn Simulation.step(edit self) -> List<Event> {
 }
 
 fn Simulation.crash_or_restart(edit self, paddy: Paddy) -> Event? {
-  faults = @scenario.faults_at(@now)
+  faults = @scenario.faults.at(@now)
   is_up = @ring.sluices[paddy].is_up
   if is_up and faults.crash_every is some(mean) and @crash_rng.below(mean) == 0 {
     @down_until[paddy] = @now + @crash_rng.between(1, faults.max_downtime)
@@ -170,7 +170,7 @@ fn Simulation.tick(edit self, paddy: Paddy) -> Event? {
 
   vote = if @ring.sluices[paddy].controller.role is :proposing(poll) { some(poll) } else { none }
   message = try @ring.tick(paddy)
-  @network.send(@scenario, @now, paddy, message)
+  @network.send(@now, paddy, message)
 
   // A slow proposer may make a token that a later one has already replaced. That isn't news.
   if vote is some(poll) and message == :pass(@ring.newest) {
