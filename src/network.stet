@@ -1,6 +1,6 @@
 // A simulated network that loses, delays and repeats messages. It never makes one up or alters it.
 import random
-import ./messages { Message, Paddy, Token }
+import ./messages { Message, Paddy }
 import ./scenario { Faults, Percent }
 
 // The number of seconds that a message takes if it isn't delayed.
@@ -14,8 +14,6 @@ pub type Network {
   rng: random.Rng,
   arrivals: Map<Int, List<Packet>> = Map(),  // The key is the time that they arrive.
   pub readonly is_cut_off: List<Bool>,       // There's a flag for each paddy.
-  // For each paddy, the latest token to whose announcement its answer has arrived or is on its way.
-  pub readonly answered: List<Token?>,
   pub readonly traffic: Traffic = Traffic {},
 }
 
@@ -28,39 +26,36 @@ pub spec fn Network.carries(self, message: Message) -> Bool {
 pub fn Network.new(paddies: Size, faults: Faults, take rng: random.Rng) -> Network {
   claim every message: Message { not result.carries(message) }
 
-  Network {
-    faults,
-    rng,
-    is_cut_off: List.filled(paddies, false),
-    answered: List.filled(paddies, none),
-  }
+  Network { faults, rng, is_cut_off: List.filled(paddies, false) }
 }
 
 pub fn Network.set_cut_off(edit self, paddy: Paddy, is_cut_off: Bool) {
   @is_cut_off[paddy] = is_cut_off
 }
 
-// Sends a message to its recipient, or else to everyone but the sender.
-pub fn Network.send(edit self, now: Int, sender: Paddy, message: Message) {
+// Sends a message to its recipient, or else to everyone but the sender. Returns whether it's on its
+// way to anyone.
+pub fn Network.send(edit self, now: Int, sender: Paddy, message: Message) -> Bool {
   claim every other: Message {
     if @carries(other) { other == message or (old self).carries(other) }
   }
 
-  if message.recipient() is some(to) {
-    @send_packet(now, sender, Packet { to, message })
-    return
+  if message.recipient() is some(to) { return @send_packet(now, sender, Packet { to, message }) }
+
+  var is_on_its_way = false
+  for to in 0..@is_cut_off.size {
+    if to != sender and @send_packet(now, sender, Packet { to, message }) { is_on_its_way = true }
   }
 
-  for to in 0..@is_cut_off.size {
-    if to != sender { @send_packet(now, sender, Packet { to, message }) }
-  }
+  is_on_its_way
 }
 
-fn Network.send_packet(edit self, now: Int, sender: Paddy, packet: Packet) {
+// Returns false if the packet is lost.
+fn Network.send_packet(edit self, now: Int, sender: Paddy, packet: Packet) -> Bool {
   // What a controller sends to itself never touches the wire.
   if packet.to == sender {
     @schedule(now + latency, packet)
-    return
+    return true
   }
 
   faults = @faults.at(now)
@@ -68,10 +63,8 @@ fn Network.send_packet(edit self, now: Int, sender: Paddy, packet: Packet) {
   @traffic.sent += 1
   if is_cut or @strikes(faults.loss) {
     @traffic.lost += 1
-    return
+    return false
   }
-
-  if packet.message is :witness(token, by) { @answered[by] = token }
 
   var arrival = now + latency
   if @strikes(faults.late) {
@@ -84,6 +77,8 @@ fn Network.send_packet(edit self, now: Int, sender: Paddy, packet: Packet) {
     @traffic.repeated += 1
     @schedule(arrival + @rng.between(1, faults.max_delay), packet)
   }
+
+  true
 }
 
 fn Network.strikes(edit self, chance: Percent) -> Bool { @rng.below(100) < chance }

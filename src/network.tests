@@ -11,16 +11,18 @@ fn arrivals_of(
 ) -> List<(Int, Int)> {
   var network = Network.new(4, faults, random.new(seed)), arrivals = List<(Int, Int)>()
   var outages = Outages.new(4, cuts)
+  var is_on_its_way = false
   for now in 0..200 {
     outages.advance_to(now)
     for paddy in 0..4 { network.set_cut_off(paddy, outages.is_out(paddy)) }
-    if now == 0 { network.send(now, 1, message) }
+    if now == 0 { is_on_its_way = network.send(now, 1, message) }
     for packet in network.take_arrivals(now) {
       expect packet.message == message
       arrivals.push((now, packet.to))
     }
   }
 
+  expect is_on_its_way == (arrivals.size > 0)
   arrivals
 }
 
@@ -58,7 +60,7 @@ test "a cut loses what's sent during it, but not what was already on its way" {
 // Sends that many different messages at once. Returns the times that each arrives, and the counts.
 fn burst(messages: Size, faults: Faults, seed: Int) -> (List<List<Int>>, Traffic) {
   var network = Network.new(4, faults, random.new(seed)), times = List.filled(messages, List<Int>())
-  for turn in 0..messages { network.send(0, 1, :pass(Token { ..first_token, turn })) }
+  for turn in 0..messages { _ = network.send(0, 1, :pass(Token { ..first_token, turn })) }
 
   for now in 0..=latency + 2 * faults.max_delay {
     for packet in network.take_arrivals(now) {

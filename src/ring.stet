@@ -66,9 +66,7 @@ pub type Ring {
 
   // Each controller goes by its own paddy's ration, even after a crash.
   claim @sluices.size == @plan.paddies
-  claim every paddy, sluice in @sluices {
-    sluice.controller.ration == Ration.new(@plan, paddy)
-  }
+  claim every paddy, sluice in @sluices { sluice.controller.ration == Ration.new(@plan, paddy) }
   claim every sluice in @sluices { sluice.controller.shut_seconds == @plan.shut_seconds }
 
   // A shut gate has no closing to its credit.

@@ -23,6 +23,10 @@ pub type Simulation {
   scripted_cuts: Outages,
   crash_rng: random.Rng,
   down_until: List<Int>,  // When each controller's latest random crash ends.
+  // For each paddy, the latest token that it has witnessed in an answer that wasn't lost. Only the
+  // report needs this, to judge whether the newest token can still get its majority. One token is
+  // enough, since a paddy that has witnessed the newest never witnesses an earlier one again.
+  pub readonly last_witnessed: List<Token?>,
   pub readonly now: Int = 0,
 }
   // Only what was really sent can arrive, which is all that the ring's claims ask of a network.
@@ -40,6 +44,7 @@ pub fn Simulation.new(take scenario: Scenario) -> Simulation {
     scripted_crashes: Outages.new(scenario.plan.paddies, scenario.crashes),
     scripted_cuts: Outages.new(scenario.plan.paddies, scenario.cuts),
     down_until: List.filled(scenario.plan.paddies, 0),
+    last_witnessed: List.filled(scenario.plan.paddies, none),
     scenario,
   }
 }
@@ -103,9 +108,7 @@ pub fn Simulation.step(edit self) -> List<Event> {
   for packet in @network.take_arrivals(@now) {
     invariant every paddy, was in old @ring.sluices { is_ready_to_tick(was, @ring.sluices[paddy]) }
 
-    if @ring.deliver(packet.to, packet.message) is some(answer) {
-      @network.send(@now, packet.to, answer)
-    }
+    if @ring.deliver(packet.to, packet.message) is some(answer) { @send(packet.to, answer) }
   }
 
   spec ready = @ring.sluices
@@ -153,6 +156,13 @@ fn Simulation.cut_or_reconnect(edit self, paddy: Paddy) -> Event? {
   if is_due_cut { :cut_off(paddy) } else { :reconnected(paddy) }
 }
 
+fn Simulation.send(edit self, sender: Paddy, message: Message) {
+  proved require @ring.sent.has(message)
+
+  is_on_its_way = @network.send(@now, sender, message)
+  if is_on_its_way and message is :witness(token, by) { @last_witnessed[by] = token }
+}
+
 fn Simulation.tick(edit self, paddy: Paddy) -> Event? {
   // Every replacement is reported, and nothing else is reported as one.
   claim (result is some(:replaced(_, _, _)))
@@ -170,7 +180,7 @@ fn Simulation.tick(edit self, paddy: Paddy) -> Event? {
 
   vote = if @ring.sluices[paddy].controller.role is :proposing(poll) { some(poll) } else { none }
   message = try @ring.tick(paddy)
-  @network.send(@now, paddy, message)
+  @send(paddy, message)
 
   // A slow proposer may make a token that a later one has already replaced. That isn't news.
   if vote is some(poll) and message == :pass(@ring.newest) {

@@ -113,6 +113,14 @@ test "a message to a controller that's down isn't counted as lost" {
   expect simulation.network.traffic == network.Traffic { sent: 7 }
 }
 
+test "a paddy counts as a witness once its answer is on its way, but not if that's lost" {
+  var simulation =
+    Simulation.new(Scenario { ..calm, cuts: [Outage { paddy: 3, start: 1, end: 2 }] })
+  _ = simulation.run_for(2)
+  token = simulation.ring.newest
+  expect simulation.last_witnessed == [none, token, token, none, token]
+}
+
 // Returns the crashes that have ended in that time.
 fn random_crashes(faults: Faults, seconds: Int) -> List<Outage> {
   var crashed_at = Map<Paddy, Int>(), outages = List<Outage>()

@@ -3,6 +3,7 @@ import ./controller { Poll }
 import ./messages { Paddy }
 import ./network { Network, latency }
 import ./ring { Ring }
+import ./simulation { Simulation }
 
 part truth
 
@@ -29,41 +30,42 @@ pub type Reason =
   | proposer_crashed
 
 // `token_age` is the number of seconds since the newest token was made.
-pub fn status_of(ring: Ring, network: Network, token_age: Int) -> Status {
-  claim result.is_true_of(ring, network, token_age)
+pub fn status_of(run: Simulation, token_age: Int) -> Status {
+  claim result.is_true_of(run, token_age)
 
-  paddy = ring.drawing() else return :paused(pause_reason(ring, network, token_age))
-  sluice = ring.sluices[paddy]
+  paddy = run.ring.drawing() else return :paused(pause_reason(run, token_age))
+  sluice = run.ring.sluices[paddy]
   if not sluice.is_up { return :left_open(paddy) }
   if sluice.is_closing() { return :closing(paddy) }
   :watering(_, allowed) = sluice.controller.role else panic("a gate is open outside a turn")
-  :watering(paddy, ring.newest.lap, allowed)
+  :watering(paddy, run.ring.newest.lap, allowed)
 }
 
-fn pause_reason(ring: Ring, network: Network, token_age: Int) -> Reason {
-  proved require every sluice in ring.sluices { not sluice.is_open }
-  claim (result == :too_few_up) == not is_majority(ring.sluices.map(sluice => sluice.is_up))
-  claim (result == :too_few_reachable) == lacks_only_links(ring, network)
-  claim result.is_true_of(ring, network, token_age)
+fn pause_reason(run: Simulation, token_age: Int) -> Reason {
+  proved require every sluice in run.ring.sluices { not sluice.is_open }
+  claim (result == :too_few_up) == not is_majority(run.ring.sluices.map(sluice => sluice.is_up))
+  claim (result == :too_few_reachable) == lacks_only_links(run)
+  claim result.is_true_of(run, token_age)
 
-  paddies = ring.sluices.size
-  if 2 * ring.sluices.count(sluice => sluice.is_up) <= paddies { return :too_few_up }
+  paddies = run.ring.sluices.size
+  if 2 * run.ring.sluices.count(sluice => sluice.is_up) <= paddies { return :too_few_up }
 
-  reachable =
-    ring.sluices.count(sluice => sluice.is_up and not network.is_cut_off[sluice.controller.paddy])
+  reachable = run.ring.sluices.count(
+    sluice => sluice.is_up and not run.network.is_cut_off[sluice.controller.paddy]
+  )
   if paddies > 1 and 2 * reachable <= paddies { return :too_few_reachable }
 
-  token = ring.newest
-  holder = ring.sluices[token.holder]
+  token = run.ring.newest
+  holder = run.ring.sluices[token.holder]
   has_taken = holder.controller.memory.latest == token
-  if can_use_token(ring, network) {
+  if can_use_token(run) {
     if token_age < handover_seconds { return :handover(token.holder) }
     if has_taken { return :unwitnessed(token.holder) }
-    if ring.delivery is :missed { return :token_missed(token.holder) }
+    if run.ring.delivery is :missed { return :token_missed(token.holder) }
     return :token_late(token.holder)
   }
 
-  if leading_proposal(ring, network) is some(Proposal { proposer, poll }) {
+  if leading_proposal(run) is some(Proposal { proposer, poll }) {
     is_unconfirmed = poll.approvals.is_majority() and not poll.permits_replacement()
     return if is_unconfirmed {
       :unconfirmed(proposer, poll.latest.holder)
@@ -73,29 +75,29 @@ fn pause_reason(ring: Ring, network: Network, token_age: Int) -> Reason {
   }
 
   if not holder.is_up { return :holder_down(token.holder) }
-  proof renounced_or_witnessable(ring, network)
-  if is_given_up(ring) { :proposer_crashed } else { :lost_in_crash(token.holder) }
+  proof renounced_or_witnessable(run)
+  if is_given_up(run.ring) { :proposer_crashed } else { :lost_in_crash(token.holder) }
 }
 
 // An answer counts unless it was lost, even if its sender has approved a later proposal since.
-fn can_use_token(ring: Ring, network: Network) -> Bool {
-  proved require every sluice in ring.sluices { not sluice.is_open }
-  claim result == is_usable(ring, network)
+fn can_use_token(run: Simulation) -> Bool {
+  proved require every sluice in run.ring.sluices { not sluice.is_open }
+  claim result == is_usable(run)
 
-  token = ring.newest
-  holder = ring.sluices[token.holder]
+  token = run.ring.newest
+  holder = run.ring.sluices[token.holder]
   is_forgotten =
     holder.controller.memory.latest == token and holder.controller.role is not :asking(_)
   if not holder.is_up or is_forgotten or holder.controller.memory.promised > token.generation {
     return false
   }
 
-  witnesses = ring.sluices.count(sluice => {
+  witnesses = run.ring.sluices.count(sluice => {
     sluice.controller.memory.promised <= token.generation
-      or network.answered[sluice.controller.paddy] == token
+      or run.last_witnessed[sluice.controller.paddy] == token
   })
 
-  2 * witnesses > ring.sluices.size
+  2 * witnesses > run.ring.sluices.size
 }
 
 // Whether the newest token's holder, or at least half of the paddies, have agreed to replace it.
@@ -116,29 +118,30 @@ fn Proposal.rank(self, network: Network) -> (Bool, Int) {
 
 // Of the running controllers that want to replace the newest token, finds the first of the best
 // rank.
-fn leading_proposal(ring: Ring, network: Network) -> Proposal? {
+fn leading_proposal(run: Simulation) -> Proposal? {
   claim if result is some(leader) {
-    leading_poll(ring, network, leader.proposer) == leader.poll
+    leading_poll(run, leader.proposer) == leader.poll
   } else {
-    every paddy in 0..ring.sluices.size { running_poll(ring, paddy) is none }
+    every paddy in 0..run.ring.sluices.size { running_poll(run.ring, paddy) is none }
   }
 
   var leader: Proposal? = none
-  for proposer, sluice in ring.sluices {
+  for proposer, sluice in run.ring.sluices {
     invariant if leader is some(best) {
-      best.proposer < proposer and running_poll(ring, best.proposer) == best.poll
+      best.proposer < proposer and running_poll(run.ring, best.proposer) == best.poll
     }
 
     invariant every rival in 0..proposer {
-      if running_poll(ring, rival) is some(other) {
-        leader is some(best) and is_named_before(network, best.proposer, best.poll, rival, other)
+      if running_poll(run.ring, rival) is some(other) {
+        leader is some(best)
+          and is_named_before(run.network, best.proposer, best.poll, rival, other)
       }
     }
 
-    is_current = sluice.is_up and sluice.controller.memory.promised > ring.newest.generation
+    is_current = sluice.is_up and sluice.controller.memory.promised > run.ring.newest.generation
     if is_current and sluice.controller.role is :proposing(poll) {
       proposal = Proposal { proposer, poll }
-      if leader is some(best) and best.rank(network) >= proposal.rank(network) { continue }
+      if leader is some(best) and best.rank(run.network) >= proposal.rank(run.network) { continue }
       leader = proposal
     }
   }

@@ -55,7 +55,7 @@ pub fn Timeline.of(scenario: Scenario) -> Timeline {
     for event in simulation.step() { events.push((now, event)) }
     if simulation.ring.newest != token { token_made_at = now }
 
-    status = status_of(simulation.ring, simulation.network, now - token_made_at)
+    status = status_of(simulation, now - token_made_at)
     if spans.last()?.status == status {
       spans[spans.size - 1].end = now + 1
     } else {

@@ -3,65 +3,64 @@ part of status
 
 import ./conduct { is_holding, is_majority }
 
-pub spec fn Status.is_true_of(self, ring: Ring, network: Network, token_age: Int) -> Bool {
+pub spec fn Status.is_true_of(self, run: Simulation, token_age: Int) -> Bool {
   match self {
-    :watering(paddy, lap, allowed) => ring.sluices.get(paddy) is some(sluice)
+    :watering(paddy, lap, allowed) => run.ring.sluices.get(paddy) is some(sluice)
       and sluice.is_open
       and sluice.is_up
       and not sluice.is_closing()
       and lap == sluice.controller.memory.latest.lap
       and sluice.controller.role is :watering(_, length)
       and allowed == length
-    :closing(paddy) => ring.sluices.get(paddy) is some(sluice)
+    :closing(paddy) => run.ring.sluices.get(paddy) is some(sluice)
       and sluice.is_open
       and sluice.is_up
       and sluice.is_closing()
     :left_open(paddy) =>
-      ring.sluices.get(paddy) is some(sluice) and sluice.is_open and not sluice.is_up
-    :paused(reason) => (every sluice in ring.sluices { not sluice.is_open })
-      and (reason == :too_few_up) == not is_majority(ring.sluices.map(sluice => sluice.is_up))
-      and (reason == :too_few_reachable) == lacks_only_links(ring, network)
-      and reason.is_true_of(ring, network, token_age)
+      run.ring.sluices.get(paddy) is some(sluice) and sluice.is_open and not sluice.is_up
+    :paused(reason) => (every sluice in run.ring.sluices { not sluice.is_open })
+      and (reason == :too_few_up) == not is_majority(run.ring.sluices.map(sluice => sluice.is_up))
+      and (reason == :too_few_reachable) == lacks_only_links(run)
+      and reason.is_true_of(run, token_age)
   }
 }
 
-pub spec fn Reason.is_true_of(self, ring: Ring, network: Network, token_age: Int) -> Bool {
+pub spec fn Reason.is_true_of(self, run: Simulation, token_age: Int) -> Bool {
   if self is :too_few_up | :too_few_reachable { return true }
-  token = ring.newest
-  holder = ring.sluices.get(token.holder) else return false
+  token = run.ring.newest
+  holder = run.ring.sluices.get(token.holder) else return false
   has_taken = holder.controller.memory.latest == token
-  is_voting = any paddy in 0..ring.sluices.size { running_poll(ring, paddy) is not none }
+  is_voting = any paddy in 0..run.ring.sluices.size { running_poll(run.ring, paddy) is not none }
   match self {
     :too_few_up | :too_few_reachable => true
-    :handover(to) => to == token.holder and is_usable(ring, network) and token_age < 3
+    :handover(to) => to == token.holder and is_usable(run) and token_age < 3
     :token_late(to) => to == token.holder
-      and is_usable(ring, network)
+      and is_usable(run)
       and token_age >= 3
       and not has_taken
-      and ring.delivery == :pending
+      and run.ring.delivery == :pending
     :token_missed(paddy) => paddy == token.holder
-      and is_usable(ring, network)
+      and is_usable(run)
       and token_age >= 3
       and not has_taken
-      and ring.delivery == :missed
-    :unwitnessed(paddy) =>
-      paddy == token.holder and is_usable(ring, network) and token_age >= 3 and has_taken
+      and run.ring.delivery == :missed
+    :unwitnessed(paddy) => paddy == token.holder and is_usable(run) and token_age >= 3 and has_taken
     :holder_down(paddy) => paddy == token.holder and not holder.is_up and not is_voting
     :lost_in_crash(paddy) => paddy == token.holder
       and holder.is_up
       and has_taken
       and not is_holding(holder.controller)
-      and not is_renounced(ring)
+      and not is_renounced(run.ring)
       and not is_voting
-    :voting(proposer) => not is_usable(ring, network)
-      and leading_poll(ring, network, proposer) is some(poll)
+    :voting(proposer) => not is_usable(run)
+      and leading_poll(run, proposer) is some(poll)
       and not lacks_only_confirmation(poll)
-    :unconfirmed(proposer, gate) => not is_usable(ring, network)
-      and leading_poll(ring, network, proposer) is some(poll)
+    :unconfirmed(proposer, gate) => not is_usable(run)
+      and leading_poll(run, proposer) is some(poll)
       and lacks_only_confirmation(poll)
       and gate == poll.latest.holder
     :proposer_crashed =>
-      not is_usable(ring, network) and holder.is_up and is_renounced(ring) and not is_voting
+      not is_usable(run) and holder.is_up and is_renounced(run.ring) and not is_voting
   }
 }
 
@@ -70,29 +69,31 @@ pub spec fn is_cut_off(network: Network, paddy: Int) -> Bool {
 }
 
 // A majority is up, but those that are up and not cut off aren't one. A lone paddy needs no link.
-pub spec fn lacks_only_links(ring: Ring, network: Network) -> Bool {
-  reachable =
-    ring.sluices.map(sluice => sluice.is_up and not is_cut_off(network, sluice.controller.paddy))
-  ring.sluices.size > 1
-    and is_majority(ring.sluices.map(sluice => sluice.is_up))
+pub spec fn lacks_only_links(run: Simulation) -> Bool {
+  reachable = run.ring.sluices.map(
+    sluice => sluice.is_up and not is_cut_off(run.network, sluice.controller.paddy)
+  )
+  run.ring.sluices.size > 1
+    and is_majority(run.ring.sluices.map(sluice => sluice.is_up))
     and not is_majority(reachable)
 }
 
 // The newest token's holder is up, and either holds it or would take it. It can get its witnesses.
-pub spec fn is_usable(ring: Ring, network: Network) -> Bool {
-  holder = ring.sluices.get(ring.newest.holder) else return false
+pub spec fn is_usable(run: Simulation) -> Bool {
+  holder = run.ring.sluices.get(run.ring.newest.holder) else return false
   holder.is_up
-    and (holder.controller.memory.latest != ring.newest or is_holding(holder.controller))
-    and holder.controller.memory.promised <= ring.newest.generation
-    and is_majority(possible_witnesses(ring, network))
+    and (holder.controller.memory.latest != run.ring.newest or is_holding(holder.controller))
+    and holder.controller.memory.promised <= run.ring.newest.generation
+    and is_majority(possible_witnesses(run))
 }
 
 // Flags each paddy that hasn't approved a later proposal, or whose answer to the newest token has
 // arrived or is on its way.
-pub spec fn possible_witnesses(ring: Ring, network: Network) -> [Bool] {
-  ring.sluices.map(sluice => {
-    sluice.controller.memory.promised <= ring.newest.generation
-      or (network.answered.get(sluice.controller.paddy) is some(token) and token == ring.newest)
+pub spec fn possible_witnesses(run: Simulation) -> [Bool] {
+  run.ring.sluices.map(sluice => {
+    sluice.controller.memory.promised <= run.ring.newest.generation
+      or (run.last_witnessed.get(sluice.controller.paddy) is some(token)
+        and token == run.ring.newest)
   })
 }
 
@@ -103,11 +104,12 @@ pub spec fn is_renounced(ring: Ring) -> Bool {
 }
 
 // Whoever can't witness the token has approved a later proposal.
-proof fn renounced_or_witnessable(ring: Ring, network: Network) {
-  claim is_renounced(ring) or is_majority(possible_witnesses(ring, network))
+proof fn renounced_or_witnessable(run: Simulation) {
+  claim is_renounced(run.ring) or is_majority(possible_witnesses(run))
 
-  moved_on = ring.sluices.map(sluice => sluice.controller.memory.promised > ring.newest.generation)
-  flags_cover(moved_on, possible_witnesses(ring, network))
+  moved_on =
+    run.ring.sluices.map(sluice => sluice.controller.memory.promised > run.ring.newest.generation)
+  flags_cover(moved_on, possible_witnesses(run))
 }
 
 proof fn flags_cover(these: [Bool], those: [Bool]) {
@@ -131,11 +133,11 @@ pub spec fn running_poll(ring: Ring, paddy: Int) -> Poll? {
 }
 
 // The same, if it comes before every rival.
-pub spec fn leading_poll(ring: Ring, network: Network, paddy: Int) -> Poll? {
-  poll = try running_poll(ring, paddy)
-  is_leading = every rival in 0..ring.sluices.size {
-    if running_poll(ring, rival) is some(other) {
-      is_named_before(network, paddy, poll, rival, other)
+pub spec fn leading_poll(run: Simulation, paddy: Int) -> Poll? {
+  poll = try running_poll(run.ring, paddy)
+  is_leading = every rival in 0..run.ring.sluices.size {
+    if running_poll(run.ring, rival) is some(other) {
+      is_named_before(run.network, paddy, poll, rival, other)
     }
   }
 
