@@ -101,19 +101,18 @@ pub spec fn Step.earns_witnesses(self, witnesses: Roll) -> Bool {
 pub spec fn Step.earns_poll(self, poll: Poll) -> Bool {
   if @after.memory.promised != @before.memory.promised {
     return is_alone(poll.approvals, @after)
-      and poll.latest == @after.memory.latest
-      and poll.latest.generation < @after.memory.promised
-      and poll.is_unused == @after.has_unused_turn
+      and poll.latest.token == @after.memory.latest
+      and poll.latest.token.generation < @after.memory.promised
+      and poll.latest.is_unused == @after.has_unused_turn
   }
 
   :proposing(earlier) = @before.role else return false
   if poll == earlier { return true }
-  some(:approve(generation, by, reported, is_unused)) = @heard else return false
+  some(:approve(generation, by, reported)) = @heard else return false
   generation == @after.memory.promised
-    and poll.latest == (if reported > earlier.latest { reported } else { earlier.latest })
-    and (not poll.is_unused
-      or (is_unused and poll.latest == reported)
-      or (earlier.is_unused and poll.latest == earlier.latest))
+    and poll.latest.token
+      == (if reported.token > earlier.latest.token { reported.token } else { earlier.latest.token })
+    and (not poll.latest.is_unused or poll.latest == reported or poll.latest == earlier.latest)
     and every paddy, has_answered in poll.approvals.answered {
       if has_answered { earlier.approvals.answered.get(paddy) == true or paddy == by }
     }
@@ -132,11 +131,11 @@ pub spec fn Step.tells_truth(self) -> Bool {
     some(:announce(token)) => token == memory.latest
     some(:witness(token, by)) =>
       by == @after.paddy and token == memory.latest and token.generation >= @before.memory.promised
-    some(:approve(generation, by, latest, is_unused)) => by == @after.paddy
+    some(:approve(generation, by, latest)) => by == @after.paddy
       and generation == memory.promised
-      and latest == memory.latest
-      and latest.generation < generation
-      and is_unused == @after.has_unused_turn
+      and latest.token == memory.latest
+      and latest.token.generation < generation
+      and latest.is_unused == @after.has_unused_turn
       and @after.role is :waiting
     some(:pass(token)) =>
       @after.role == :passing(token) and memory == @before.memory and @may_pass(token)
@@ -154,11 +153,11 @@ pub spec fn Step.may_pass(self, token: Token) -> Bool {
       and has_right_lap(token, memory.latest)
     :proposing(poll) => token.generation == memory.promised
       and is_majority(poll.approvals.answered)
-      and poll.approvals.answered.get(poll.latest.holder) == true
-      and if poll.is_unused {
-        token.holder == poll.latest.holder and token.lap == poll.latest.lap
+      and poll.approvals.answered.get(poll.latest.token.holder) == true
+      and if poll.latest.is_unused {
+        token.holder == poll.latest.token.holder and token.lap == poll.latest.token.lap
       } else {
-        has_right_lap(token, poll.latest)
+        has_right_lap(token, poll.latest.token)
       }
   }
 }

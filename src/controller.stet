@@ -15,7 +15,7 @@
 // remember or to pass on, so no crash or repeated message can have one paid twice.
 import ./canal { Plan, Positive }
 import ./conduct { Step, is_new, is_well_formed }
-import ./messages { Generation, Message, Paddy, Token, first_token }
+import ./messages { Generation, KnownTurn, Message, Paddy, Token, first_token }
 import ./ration { Ration }
 import ./roll { Roll }
 
@@ -31,15 +31,20 @@ pub data Memory {
   latest: Token,         // The latest token that it has held or witnessed.
 }
 
-// The approvals for a replacement, and the latest token that any of them reported.
-pub data Poll {
-  approvals: Roll,
-  latest: Token,
-  is_unused: Bool,  // That token's holder has said that it's still waiting to take its turn.
+// The approvals for a replacement, and the latest turn that any of them reported.
+pub data Poll { approvals: Roll, latest: KnownTurn }
+
+fn Poll.add(edit self, by: Paddy, reported: KnownTurn) {
+  @approvals.add(by)
+
+  // Several paddies may report the same turn, but only its holder knows whether it's unused. So the
+  // holder's report replaces a witness's, and a witness's never replaces the holder's.
+  is_from_holder = reported.token == @latest.token and by == reported.token.holder
+  if reported.token > @latest.token or is_from_holder { @latest = reported }
 }
 
 pub fn Poll.permits_replacement(self) -> Bool {
-  @approvals.is_majority() and @approvals.has(@latest.holder)
+  @approvals.is_majority() and @approvals.has(@latest.token.holder)
 }
 
 pub type Role =
@@ -133,8 +138,7 @@ pub fn Controller.receive(edit self, message: Message) -> Message? {
     :announce(token) => return @witness(token)
     :propose(generation) => return @approve(generation)
     :witness(token, by) => @count_witness(token, by)
-    :approve(generation, by, latest, is_unused) =>
-      @count_approval(generation, by, latest, is_unused)
+    :approve(generation, by, latest) => @count_approval(generation, by, latest)
   }
 
   none
@@ -167,7 +171,11 @@ fn Controller.approve(edit self, generation: Generation) -> Message? {
   if generation <= @memory.latest.generation { return none }
   @memory.promised = generation
   @become(:waiting)
-  :approve(generation, @paddy, @memory.latest, @has_unused_turn)
+  :approve(generation, @paddy, @latest_turn())
+}
+
+fn Controller.latest_turn(self) -> KnownTurn {
+  KnownTurn { token: @memory.latest, is_unused: @has_unused_turn }
 }
 
 // Witnesses still count after the gate opens, since they show who's there to take the next turn.
@@ -176,21 +184,9 @@ fn Controller.count_witness(edit self, token: Token, by: Paddy) {
   if edit @role is :asking(witnesses) | :watering(witnesses, _) { witnesses.add(by) }
 }
 
-fn Controller.count_approval(
-  edit self,
-  generation: Generation,
-  by: Paddy,
-  latest: Token,
-  is_unused: Bool,
-) {
+fn Controller.count_approval(edit self, generation: Generation, by: Paddy, latest: KnownTurn) {
   if generation != @memory.promised { return }
-  if edit @role is :proposing(poll) {
-    poll.approvals.add(by)
-    if latest > poll.latest or (latest == poll.latest and by == latest.holder) {
-      poll.latest = latest
-      poll.is_unused = is_unused
-    }
-  }
+  if edit @role is :proposing(poll) { poll.add(by, latest) }
 }
 
 // Lets one second pass. `meter` is what its own gate's meter reads, and `is_wound_down` is whether
@@ -214,11 +210,11 @@ pub fn Controller.tick(edit self, meter: Int, is_wound_down: Bool) -> Message? {
       @become(:waiting)
       none
     }
-    :proposing(poll) if poll.permits_replacement() and poll.is_unused => {
-      @pass(poll.latest.renewed(@memory.promised))
+    :proposing(poll) if poll.permits_replacement() and poll.latest.is_unused => {
+      @pass(poll.latest.token.renewed(@memory.promised))
     }
     :proposing(poll) if poll.permits_replacement() and not @awaits_next_in_line(poll) => {
-      @hand_over(@memory.promised, poll.latest, poll.approvals)
+      @hand_over(@memory.promised, poll.latest.token, poll.approvals)
     }
     :waiting | :passing(_) if @seconds_in_role >= @patience() => @propose()
     else => if @seconds_in_role % resend_interval == 0 { @reminder() } else { none }
@@ -242,7 +238,7 @@ fn Controller.pass(edit self, token: Token) -> Message {
 
 // One lost approval shouldn't cost a paddy its turn.
 fn Controller.awaits_next_in_line(self, poll: Poll) -> Bool {
-  next_in_line = (poll.latest.holder + 1) % @paddies
+  next_in_line = (poll.latest.token.holder + 1) % @paddies
   @seconds_in_role < grace_period and not poll.approvals.has(next_in_line)
 }
 
@@ -253,7 +249,7 @@ fn Controller.patience(self) -> Int {
 fn Controller.propose(edit self) -> Message {
   @memory.promised = Generation { round: @memory.promised.round + 1, issuer: @paddy }
   approvals = Roll.new(@paddies, @paddy)
-  @become(:proposing(Poll { approvals, latest: @memory.latest, is_unused: @has_unused_turn }))
+  @become(:proposing(Poll { approvals, latest: @latest_turn() }))
   :propose(@memory.promised)
 }
 

@@ -2,6 +2,10 @@ const plan = Plan { paddies: 5, turn_seconds: 10 }
 const second_token = Token { ..first_token, turn: 1, holder: 1 }
 const proposal = Generation { round: 1, issuer: 2 }
 
+fn known(token: Token) -> KnownTurn { KnownTurn { token, is_unused: false } }
+
+fn unused(token: Token) -> KnownTurn { KnownTurn { token, is_unused: true } }
+
 // Returns what the controller sends in that many seconds.
 fn Controller.run_for(edit self, seconds: Int) -> List<Message> {
   var sent = List<Message>()
@@ -97,31 +101,31 @@ fn Controller.only_proposes(edit self) -> Bool {
 
 test "a majority can't replace the token while the latest holder is silent" {
   var proposer = proposing()
-  _ = proposer.receive(:approve(proposal, 3, second_token, false))
+  _ = proposer.receive(:approve(proposal, 3, known(second_token)))
   for paddy in [0, 4] {
-    _ = proposer.receive(:approve(proposal, paddy, first_token, false))
+    _ = proposer.receive(:approve(proposal, paddy, known(first_token)))
   }
 
   expect proposer.only_proposes()
 
-  _ = proposer.receive(:approve(proposal, 1, second_token, false))
+  _ = proposer.receive(:approve(proposal, 1, known(second_token)))
   expect proposer.tick(0, true) == :pass(Token { generation: proposal, turn: 2, holder: 2, lap: 1 })
 }
 
 test "the latest holder's word can't replace the token without a majority" {
   var proposer = proposing()
   for _ in 0..3 {
-    _ = proposer.receive(:approve(proposal, 0, first_token, false))
+    _ = proposer.receive(:approve(proposal, 0, known(first_token)))
   }
 
-  _ = proposer.receive(:approve(Generation { round: 0, issuer: 2 }, 1, first_token, false))
+  _ = proposer.receive(:approve(Generation { round: 0, issuer: 2 }, 1, known(first_token)))
   expect proposer.only_proposes()
 }
 
 test "a replacement waits a little for the paddy that's next in line, and then skips it" {
   var proposer = proposing()
   for paddy in [0, 3] {
-    _ = proposer.receive(:approve(proposal, paddy, first_token, false))
+    _ = proposer.receive(:approve(proposal, paddy, known(first_token)))
   }
 
   expect proposer.run_for(14).all(message => message == :propose(proposal))
@@ -133,7 +137,7 @@ test "a replacement begins the next lap if it's numbered no higher than the late
   latest = Token { ..first_token, turn: 30, holder: previous, lap: 7 }
   var proposer = proposing()
   for paddy in [1, 3] {
-    _ = proposer.receive(:approve(proposal, paddy, latest, false))
+    _ = proposer.receive(:approve(proposal, paddy, known(latest)))
   }
 
   expect proposer.run_for(15).has(:pass(Token { generation: proposal, turn: 31, holder, lap }))
@@ -143,7 +147,9 @@ test "an unused turn goes back to its holder in the same lap, with no wait for t
   latest = Token { ..first_token, turn: 30, holder: 3, lap: 7 }
   var proposer = proposing()
   for paddy in each([1, 3], [3, 1]) {
-    _ = proposer.receive(:approve(proposal, paddy, latest, paddy == 3))
+    _ = proposer.receive(
+      :approve(proposal, paddy, if paddy == 3 { unused(latest) } else { known(latest) })
+    )
   }
 
   expect proposer.tick(0, true) == :pass(Token { ..latest, generation: proposal })
@@ -151,10 +157,10 @@ test "an unused turn goes back to its holder in the same lap, with no wait for t
 
 test "an unused turn isn't given again if a later turn is known" {
   later = Token { ..first_token, turn: 2, holder: 3 }
-  unused = Message.approve(proposal, 1, second_token, true)
-  used = Message.approve(proposal, 3, later, false)
+  older = Message.approve(proposal, 1, unused(second_token))
+  newer = Message.approve(proposal, 3, known(later))
   var proposer = proposing()
-  for message in each([unused, used], [used, unused]) { _ = proposer.receive(message) }
+  for message in each([older, newer], [newer, older]) { _ = proposer.receive(message) }
   expect proposer.run_for(15).has(:pass(Token { generation: proposal, turn: 3, holder: 1, lap: 2 }))
 }
 
@@ -163,11 +169,11 @@ test "a holder tells every proposer that its turn is unused, until it crashes" {
   _ = holder.receive(:pass(second_token))
   rival = Generation { round: 1, issuer: 3 }
   for generation in [proposal, rival] {
-    expect holder.receive(:propose(generation)) == :approve(generation, 1, second_token, true)
+    expect holder.receive(:propose(generation)) == :approve(generation, 1, unused(second_token))
   }
 
   var after = Controller.restarted(plan, 1, holder.memory, is_open: false)
-  expect after.receive(:propose(rival)) == :approve(rival, 1, second_token, false)
+  expect after.receive(:propose(rival)) == :approve(rival, 1, known(second_token))
 }
 
 test "a holder that replaces its own unused token keeps the turn" {
@@ -175,7 +181,7 @@ test "a holder that replaces its own unused token keeps the turn" {
   _ = holder.receive(:propose(proposal))
   own = Generation { round: 2, issuer: 0 }
   expect holder.run_for(30) == [:propose(own)]
-  for paddy in [3, 4] { _ = holder.receive(:approve(own, paddy, first_token, false)) }
+  for paddy in [3, 4] { _ = holder.receive(:approve(own, paddy, known(first_token))) }
   expect holder.tick(0, true) == :pass(Token { ..first_token, generation: own })
 }
 
@@ -184,7 +190,7 @@ test "a holder confirms nothing until its turn is over" {
   expect holder.receive(:propose(proposal)) is none
   expect holder.has_gate_open()
   _ = holder.run_for(10)
-  expect holder.receive(:propose(proposal)) == :approve(proposal, 0, first_token, false)
+  expect holder.receive(:propose(proposal)) == :approve(proposal, 0, known(first_token))
 }
 
 test "a controller that restarts with its gate open is silent until the gate is seated" {
@@ -196,7 +202,7 @@ test "a controller that restarts with its gate open is silent until the gate is 
   }
 
   expect after.tick(0, true) is none and not after.has_gate_open()
-  expect after.receive(:propose(proposal)) == :approve(proposal, 0, first_token, false)
+  expect after.receive(:propose(proposal)) == :approve(proposal, 0, known(first_token))
 }
 
 test "an approval binds a controller even after a crash" {
@@ -206,7 +212,7 @@ test "an approval binds a controller even after a crash" {
   expect after.receive(:pass(second_token)) is none
   expect after.receive(:announce(Token { ..second_token, holder: 3 })) is none
   expect after.receive(:propose(Generation { round: 1, issuer: 0 })) is none
-  expect after.receive(:propose(proposal)) == :approve(proposal, 1, first_token, false)
+  expect after.receive(:propose(proposal)) == :approve(proposal, 1, known(first_token))
 }
 
 test "a token isn't taken a second time after a crash" {

@@ -25,10 +25,10 @@ pub spec fn is_used(world: World, turn: Token) -> Bool {
     and holder.memory.latest >= turn
     and not (holder.memory.latest == turn and holder.has_unused_turn)
     and (every proposer in world.controllers {
-      if proposer.role is :proposing(poll) and poll.is_unused { poll.latest != turn }
+      if proposer.role is :proposing(poll) and poll.latest.is_unused { poll.latest.token != turn }
     })
     and every message in world.sent {
-      if message is :approve(_, _, latest, is_unused) and is_unused { latest != turn }
+      if message is :approve(_, _, latest) and latest.is_unused { latest.token != turn }
     }
 }
 
@@ -41,17 +41,17 @@ pub spec fn knows_of(world: World, paddy: Int, turn: Token) -> Bool {
   controller = world.controllers.get(paddy) else return false
   controller.memory.latest >= turn
     and (every message in world.sent {
-      if message is :approve(generation, by, latest, _)
+      if message is :approve(generation, by, latest)
           and by == paddy
           and generation > turn.generation {
-        latest >= turn
+        latest.token >= turn
       }
     })
     and every proposer in world.controllers {
       if proposer.role is :proposing(poll)
           and proposer.memory.promised > turn.generation
           and poll.approvals.answered.get(paddy) == true {
-        poll.latest >= turn
+        poll.latest.token >= turn
       }
     }
 }
@@ -74,10 +74,10 @@ proof fn poll_knows(world: World, paddy: Int, turn: Token) {
   require world.controllers[paddy].memory.promised >= turn.generation
   claim if world.controllers[paddy].role is :proposing(poll)
       and is_majority(poll.approvals.answered) {
-    poll.latest >= turn
+    poll.latest.token >= turn
   }
 
-  if world.controllers[paddy].role is :proposing(poll) and poll.latest < turn {
+  if world.controllers[paddy].role is :proposing(poll) and poll.latest.token < turn {
     prove every i in 0..world.controllers.size {
       not (poll.approvals.answered[i] and knowers(world, turn)[i])
     }

@@ -34,20 +34,23 @@ pub fn Token.followed_by(self, holder: Paddy, generation: Generation) -> Token {
 // Returns a new token for this same turn: the same paddy, in the same lap.
 pub fn Token.renewed(self, generation: Generation) -> Token { Token { ..self, generation } }
 
+// What a controller knows of a turn. Only the token's holder ever says that it's unused, which
+// means that it took the token, and hasn't opened its gate or crashed since.
+pub data KnownTurn { token: Token, is_unused: Bool }
+
 pub type Message =
   | pass(Token)                       // It's your turn.
   | announce(Token)                   // I hold this token. Please witness it.
   | witness(token: Token, by: Paddy)  // I've saved that you hold it.
   | propose(Generation)               // The token seems lost. May I replace it?
   // Yes. My gate is shut, and I'm done with earlier generations. This is the latest turn I know of.
-  // `is_unused` says that the turn is my own, and I'm still waiting to take it.
-  | approve(generation: Generation, by: Paddy, latest: Token, is_unused: Bool)
+  | approve(generation: Generation, by: Paddy, latest: KnownTurn)
 
 // Returns none for a message that goes to every other controller.
 pub fn Message.recipient(self) -> Paddy? {
   match self {
     :pass(token) | :witness(token, _) => token.holder
-    :approve(generation, _, _, _) => generation.issuer
+    :approve(generation, _, _) => generation.issuer
     :announce(_) | :propose(_) => none
   }
 }

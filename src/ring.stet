@@ -174,7 +174,7 @@ pub fn Ring.tick(edit self, paddy: Paddy) -> Message? {
       and @newest.generation.issuer == paddy
       and poll.approvals.count()
         <= (old self).world().supporters(@newest.generation).count(flag => flag)
-      and (old self).world().is_confirmed_by(poll.latest.holder, @newest.generation)
+      and (old self).world().is_confirmed_by(poll.latest.token.holder, @newest.generation)
   }
 
   // A proposer says yes by proposing, and its gate is shut when it does.
@@ -182,7 +182,7 @@ pub fn Ring.tick(edit self, paddy: Paddy) -> Message? {
     generation.issuer == paddy and not @sluices[paddy].is_open
   }
 
-  claim result is not some(:approve(_, _, _, _))
+  claim result is not some(:approve(_, _, _))
 
   // However fast the clock runs, a gate isn't shut until its motor has run for the whole time.
   claim if old @sluices[paddy].is_open and not @sluices[paddy].is_open {
@@ -243,7 +243,7 @@ pub fn Ring.deliver(edit self, paddy: Paddy, message: Message) -> Message? {
   claim shuts_at(@sluices[paddy]) == shuts_at(old @sluices[paddy])
 
   // A paddy approves only in its own name, only the proposal that it heard, and with its gate shut.
-  claim if result is some(:approve(generation, by, _, _)) {
+  claim if result is some(:approve(generation, by, _)) {
     by == paddy and message == :propose(generation) and not @sluices[paddy].is_open
   }
 

@@ -44,7 +44,7 @@ fn Bench.record(edit self, paddy: Paddy, was_open: Bool, message: Message?) {
   }
 
   if message is some(:pass(token)) and token > @newest { @newest = token }
-  if message is some(:approve(_, _, _, _) | :propose(_)) { expect not @ring.sluices[paddy].is_open }
+  if message is some(:approve(_, _, _) | :propose(_)) { expect not @ring.sluices[paddy].is_open }
   if message is some(sent) { @sent.push(sent) }
 }
 
@@ -52,7 +52,7 @@ fn Bench.check_replacement(edit self, token: Token) {
   var approvers = Set.of([token.generation.issuer]), witnesses = Set.of([@newest.holder])
   for message in @sent {
     if message is :witness(seen, by) and seen == @newest { witnesses.add(by) }
-    if message is :approve(generation, by, _, _) and generation == token.generation {
+    if message is :approve(generation, by, _) and generation == token.generation {
       approvers.add(by)
     }
   }

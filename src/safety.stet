@@ -38,11 +38,12 @@ pub spec fn World.accounts_for(self, paddy: Int) -> Bool {
         }
       :recovering => is_majority(@witnesses(memory.latest))
       :passing(token) => @sent.has(:pass(token))
-      :proposing(poll) => @sent.has(:pass(poll.latest))
-        and (not poll.is_unused or @is_given_up(poll.latest))
+      :proposing(poll) => @sent.has(:pass(poll.latest.token))
+        and (not poll.latest.is_unused or @is_given_up(poll.latest.token))
         and every other, has_answered in poll.approvals.answered {
           if has_answered {
-            @said_yes(other, memory.promised) and @has_approved(other, memory.promised, poll.latest)
+            @said_yes(other, memory.promised)
+              and @has_approved(other, memory.promised, poll.latest.token)
           }
         }
     }
@@ -58,9 +59,9 @@ pub spec fn World.bears_out(self, message: Message) -> Bool {
     :witness(token, by) => @sent.has(:pass(token))
       and @controllers.get(by) is some(witness)
       and token <= witness.memory.latest
-    :approve(generation, by, latest, is_unused) => @sent.has(:pass(latest))
-      and @has_approved(by, generation, latest)
-      and (not is_unused or @is_given_up(latest))
+    :approve(generation, by, latest) => @sent.has(:pass(latest.token))
+      and @has_approved(by, generation, latest.token)
+      and (not latest.is_unused or @is_given_up(latest.token))
   }
 }
 
@@ -84,7 +85,7 @@ pub spec fn World.witnesses(self, token: Token) -> [Bool] {
 pub spec fn World.said_yes(self, paddy: Int, generation: Generation) -> Bool {
   paddy == generation.issuer
     or @sent.any(
-      message => message is :approve(approved, by, _, _) and approved == generation and by == paddy
+      message => message is :approve(approved, by, _) and approved == generation and by == paddy
     )
 }
 

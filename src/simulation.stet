@@ -184,7 +184,7 @@ fn Simulation.tick(edit self, paddy: Paddy) -> Event? {
 
   // A slow proposer may make a token that a later one has already replaced. That isn't news.
   if vote is some(poll) and message == :pass(@ring.newest) {
-    return :replaced(@ring.newest, poll.approvals.count(), poll.latest.holder)
+    return :replaced(@ring.newest, poll.approvals.count(), poll.latest.token.holder)
   }
 
   none

@@ -68,7 +68,7 @@ fn pause_reason(run: Simulation, token_age: Int) -> Reason {
   if leading_proposal(run) is some(Proposal { proposer, poll }) {
     is_unconfirmed = poll.approvals.is_majority() and not poll.permits_replacement()
     return if is_unconfirmed {
-      :unconfirmed(proposer, poll.latest.holder)
+      :unconfirmed(proposer, poll.latest.token.holder)
     } else {
       :voting(proposer)
     }

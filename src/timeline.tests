@@ -306,7 +306,7 @@ fn Onlooker.believes(self, reason: Reason) -> Bool {
       and is_most(approvals)
       and not approvals[gate]
       and sluices[proposer].controller.role is :proposing(poll)
-      and gate == poll.latest.holder
+      and gate == poll.latest.token.holder
     :proposer_crashed => not is_usable
       and promises.max() is some(last)
       and last > token.generation

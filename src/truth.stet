@@ -58,7 +58,7 @@ pub spec fn Reason.is_true_of(self, run: Simulation, token_age: Int) -> Bool {
     :unconfirmed(proposer, gate) => not is_usable(run)
       and leading_poll(run, proposer) is some(poll)
       and lacks_only_confirmation(poll)
-      and gate == poll.latest.holder
+      and gate == poll.latest.token.holder
     :proposer_crashed =>
       not is_usable(run) and holder.is_up and is_renounced(run.ring) and not is_voting
   }
@@ -160,5 +160,6 @@ pub spec fn is_named_before(
 pub spec fn approvals_in(poll: Poll) -> Int { poll.approvals.answered.count(flag => flag) }
 
 pub spec fn lacks_only_confirmation(poll: Poll) -> Bool {
-  is_majority(poll.approvals.answered) and poll.approvals.answered.get(poll.latest.holder) == false
+  is_majority(poll.approvals.answered)
+    and poll.approvals.answered.get(poll.latest.token.holder) == false
 }

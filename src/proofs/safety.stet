@@ -55,12 +55,12 @@ proof fn replacement_kills_newest(world: World, next: World, step: Step, token: 
   claim world.is_dead(world.newest) and token.generation > world.newest.generation
   claim is_majority(world.promisers(token.generation))
   claim step.before.role is :proposing(poll)
-    and world.is_confirmed_by(poll.latest.holder, token.generation)
+    and world.is_confirmed_by(poll.latest.token.holder, token.generation)
 
   if step.before.role is :proposing(poll) {
     approvals = poll.approvals.answered
     more_flags(approvals, world.promisers(token.generation))
-    if poll.latest == world.newest {
+    if poll.latest.token == world.newest {
       // Its holder is among those who approved.
       prove world.is_spent(world.newest)
     } else {
@@ -197,7 +197,7 @@ pub proof fn takeover_is_approved(world: World, next: World, step: Step) {
   claim if next.newest.generation != world.newest.generation {
     step.before.role is :proposing(poll)
       and poll.approvals.count() <= world.supporters(next.newest.generation).count(flag => flag)
-      and world.is_confirmed_by(poll.latest.holder, next.newest.generation)
+      and world.is_confirmed_by(poll.latest.token.holder, next.newest.generation)
   }
 
   if next.newest.generation == world.newest.generation { return }
