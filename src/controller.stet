@@ -189,9 +189,9 @@ fn Controller.count_approval(edit self, generation: Generation, by: Paddy, lates
   if edit @role is :proposing(poll) { poll.add(by, latest) }
 }
 
-// Lets one second pass. `meter` is what its own gate's meter reads, and `is_wound_down` is whether
+// Lets one second pass. `meter` is what its own gate's meter reads, and `is_motor_done` is whether
 // the motor has nothing left to do. It waits for that, so a fast clock can't end a closing early.
-pub fn Controller.tick(edit self, meter: Int, is_wound_down: Bool) -> Message? {
+pub fn Controller.tick(edit self, meter: Int, is_motor_done: Bool) -> Message? {
   claim if is_well_formed(old self) {
     Step { before: old self, heard: none, after: self, sent: result }.is_allowed()
   }
@@ -203,10 +203,10 @@ pub fn Controller.tick(edit self, meter: Int, is_wound_down: Bool) -> Message? {
       @become(:watering(witnesses, @ration.allowance(@memory.latest.lap, meter)))
       none
     }
-    :watering(witnesses, _) if @is_closing() and is_wound_down => {
+    :watering(witnesses, _) if @is_closing() and is_motor_done => {
       @hand_over(@memory.latest.generation, @memory.latest, witnesses)
     }
-    :recovering if is_wound_down => {
+    :recovering if is_motor_done => {
       @become(:waiting)
       none
     }

@@ -15,7 +15,7 @@ pub data Sluice {
   is_up: Bool = true,
   is_open: Bool = false,
   meter: Int = 0,  // How many seconds the gate has been open. It works without the controller.
-  wound: Int = 0,  // How many seconds the motor has run in this closing.
+  motor_seconds: Int = 0,  // How long the motor has run in this closing.
 }
 
 // A crash stops the motor.
@@ -70,7 +70,7 @@ pub type Ring {
   claim every sluice in @sluices { sluice.controller.shut_seconds == @plan.shut_seconds }
 
   // A shut gate has no closing to its credit.
-  claim every sluice in @sluices { sluice.is_open or sluice.wound == 0 }
+  claim every sluice in @sluices { sluice.is_open or sluice.motor_seconds == 0 }
 
   // These are why.
   claim every token in @turns {
@@ -186,10 +186,11 @@ pub fn Ring.tick(edit self, paddy: Paddy) -> Message? {
 
   // However fast the clock runs, a gate isn't shut until its motor has run for the whole time.
   claim if old @sluices[paddy].is_open and not @sluices[paddy].is_open {
-    old @sluices[paddy].wound >= @plan.shut_seconds
+    old @sluices[paddy].motor_seconds >= @plan.shut_seconds
   }
 
-  claim @sluices[paddy].wound == if @sluices[paddy].is_open { old @sluices[paddy].wound } else { 0 }
+  claim @sluices[paddy].motor_seconds
+    == if @sluices[paddy].is_open { old @sluices[paddy].motor_seconds } else { 0 }
   claim has_ticked(old @sluices[paddy], @sluices[paddy])
 
   // The token is passed only with a shut gate.
@@ -200,9 +201,9 @@ pub fn Ring.tick(edit self, paddy: Paddy) -> Message? {
 
   edit sluice = @sluices[paddy]
   spec was_open = sluice.is_open
-  message = sluice.controller.tick(sluice.meter, sluice.wound >= @plan.shut_seconds)
+  message = sluice.controller.tick(sluice.meter, sluice.motor_seconds >= @plan.shut_seconds)
   sluice.is_open = sluice.controller.has_gate_open()
-  if not sluice.is_open { sluice.wound = 0 }
+  if not sluice.is_open { sluice.motor_seconds = 0 }
   @turns = proof_only(if sluice.is_open and not was_open { @turns + [@newest] } else { @turns })
   if message is some(:pass(token)) and token > @newest {
     @newest = token
@@ -239,7 +240,7 @@ pub fn Ring.deliver(edit self, paddy: Paddy, message: Message) -> Message? {
   // A message moves no gate, and changes no turn's length.
   claim @sluices[paddy].is_open == old @sluices[paddy].is_open and @turns == old @turns
   claim @sluices[paddy].allowed() == (old @sluices[paddy]).allowed()
-  claim @sluices[paddy].wound == old @sluices[paddy].wound
+  claim @sluices[paddy].motor_seconds == old @sluices[paddy].motor_seconds
   claim shuts_at(@sluices[paddy]) == shuts_at(old @sluices[paddy])
 
   // A paddy approves only in its own name, only the proposal that it heard, and with its gate shut.
@@ -310,7 +311,8 @@ pub fn Ring.restart(edit self, paddy: Paddy) {
 
   // A gate that was left open has its whole closing ahead of it. One that was shut needs none.
   claim @sluices[paddy].is_open == (old @sluices[paddy].is_open and @plan.shut_seconds > 0)
-  claim @sluices[paddy].is_closing() == @sluices[paddy].is_open and @sluices[paddy].wound == 0
+  claim @sluices[paddy].is_closing() == @sluices[paddy].is_open
+    and @sluices[paddy].motor_seconds == 0
 
   spec world = world_of(@sluices, @newest, @sent)
   controller =
@@ -339,19 +341,23 @@ pub fn Ring.restart(edit self, paddy: Paddy) {
 pub fn Ring.flow(edit self) {
   claim identical(self, Ring { ..old self, sluices: @sluices })
 
-  // An open gate's meter counts that second, even if its controller is down, and a closing gate is
-  // wound down by that much. Nothing else changes.
+  // An open gate's meter counts that second, even if its controller is down, and a closing gate's
+  // motor runs for it. Nothing else changes.
   claim @sluices.size == old @sluices.size and every paddy, sluice in old @sluices {
-    @sluices[paddy]
-        == Sluice { ..sluice, meter: @sluices[paddy].meter, wound: @sluices[paddy].wound }
+    @sluices[paddy] == Sluice {
+      ..sluice,
+      meter: @sluices[paddy].meter,
+      motor_seconds: @sluices[paddy].motor_seconds,
+    }
       and @sluices[paddy].meter == sluice.meter + (if sluice.is_open { 1 } else { 0 })
-      and @sluices[paddy].wound == sluice.wound + (if sluice.is_closing() { 1 } else { 0 })
+      and @sluices[paddy].motor_seconds
+        == sluice.motor_seconds + (if sluice.is_closing() { 1 } else { 0 })
   }
 
   paddy = @drawing() else return
   edit sluice = @sluices[paddy]
   sluice.meter += 1
-  if sluice.is_closing() { sluice.wound += 1 }
+  if sluice.is_closing() { sluice.motor_seconds += 1 }
 }
 
 // Returns the paddy whose gate is open.

@@ -7,7 +7,7 @@ pub spec fn shuts_at(sluice: Sluice) -> Int {
   controller = sluice.controller
   match controller.role {
     :watering(_, allowed) => sluice.meter + allowed - controller.seconds_in_role - 1
-    :recovering => sluice.meter + controller.shut_seconds - sluice.wound
+    :recovering => sluice.meter + controller.shut_seconds - sluice.motor_seconds
     else => sluice.meter
   }
 }
@@ -21,7 +21,7 @@ pub spec fn has_time_to_water(sluice: Sluice) -> Bool {
 pub spec fn is_on_time(sluice: Sluice) -> Bool {
   if not has_time_to_water(sluice) or not sluice.is_up or not sluice.is_open { return true }
   left = shuts_at(sluice) - sluice.meter
-  left >= 0 and sluice.wound == max(sluice.controller.shut_seconds - left, 0)
+  left >= 0 and sluice.motor_seconds == max(sluice.controller.shut_seconds - left, 0)
 }
 
 // What one whole second does to a sluice whose controller is up for it.
@@ -67,19 +67,19 @@ pub spec fn has_ticked(was: Sluice, now: Sluice) -> Bool {
   if not was.is_up { return now == was }
   now.is_up
     and now.meter == was.meter
-    and now.wound == (if now.is_open { was.wound } else { 0 })
+    and now.motor_seconds == (if now.is_open { was.motor_seconds } else { 0 })
     and now.controller.shut_seconds == shut_seconds
     and now.controller.ration == was.controller.ration
     and match was.controller.role {
       :watering(_, allowed) => {
         seconds = was.controller.seconds_in_role + 1
-        if seconds >= allowed - shut_seconds and was.wound >= shut_seconds {
+        if seconds >= allowed - shut_seconds and was.motor_seconds >= shut_seconds {
           not now.is_open
         } else {
           now.allowed() == allowed and now.controller.seconds_in_role == seconds
         }
       }
-      :recovering => if was.wound >= shut_seconds {
+      :recovering => if was.motor_seconds >= shut_seconds {
         not now.is_open
       } else {
         now.controller.role is :recovering
