@@ -10,6 +10,8 @@ import ./safety { World }
 import ./schedule { has_ticked, shuts_at }
 import ./ration { Ration }
 
+part proofs/ring
+
 pub data Sluice {
   controller: Controller,
   is_up: Bool = true,
@@ -100,6 +102,8 @@ pub spec fn Sluice.allowed(self) -> Int? {
   if @controller.role is :watering(_, allowed) { allowed } else { none }
 }
 
+// This stands in for `Ring.world` where the ring's claims are still to be proved: in those claims,
+// and just after a method's edits.
 pub spec fn world_of(sluices: [Sluice], newest: Token, sent: [Message]) -> World {
   World { controllers: sluices.map(sluice => sluice.controller), newest, sent }
 }
@@ -197,7 +201,7 @@ pub fn Ring.tick(edit self, paddy: Paddy) -> Message? {
   claim if result is some(:pass(_)) { not @sluices[paddy].is_open }
 
   if not @sluices[paddy].is_up { return none }
-  spec world = world_of(@sluices, @newest, @sent)
+  spec world = @world()
 
   edit sluice = @sluices[paddy]
   spec was_open = sluice.is_open
@@ -213,20 +217,8 @@ pub fn Ring.tick(edit self, paddy: Paddy) -> Message? {
   @sent = proof_only(with_message(@sent, message))
 
   spec next = world_of(@sluices, @newest, @sent)
-  spec step = Step {
-    before: world.controllers[paddy],
-    heard: none,
-    after: next.controllers[paddy],
-    sent: message,
-  }
-
-  proof safety.step_keeps_safety(world, next, step)
-  proof safety.safety_means(next)
-  prove every turn in old @turns { has_reached(next, turn) } by {
-    laps.stays_reached(world, next, step, turn)
-  }
-
-  proof if next.controllers[paddy].role is :watering(_, _) { laps.watering_is_reached(next, paddy) }
+  spec step = step_between(world, next, paddy, none, message)
+  proof step_keeps_rules(world, next, step, old @turns)
   proof safety.takeover_is_approved(world, next, step)
   message
 }
@@ -256,12 +248,12 @@ pub fn Ring.deliver(edit self, paddy: Paddy, message: Message) -> Message? {
     @delivery == old @delivery
   }
 
+  spec world = @world()
   if message == :pass(@newest) and paddy == @newest.holder and @delivery != :heard {
     @delivery = if @sluices[paddy].is_up { :heard } else { :missed }
   }
 
   if not @sluices[paddy].is_up { return none }
-  spec world = world_of(@sluices, @newest, @sent)
 
   edit sluice = @sluices[paddy]
   answer = sluice.controller.receive(message)
@@ -269,19 +261,7 @@ pub fn Ring.deliver(edit self, paddy: Paddy, message: Message) -> Message? {
   @sent = proof_only(with_message(@sent, answer))
 
   spec next = world_of(@sluices, @newest, @sent)
-  spec step = Step {
-    before: world.controllers[paddy],
-    heard: message,
-    after: next.controllers[paddy],
-    sent: answer,
-  }
-
-  proof safety.step_keeps_safety(world, next, step)
-  proof safety.safety_means(next)
-  prove every turn in old @turns { has_reached(next, turn) } by {
-    laps.stays_reached(world, next, step, turn)
-  }
-
+  proof step_keeps_rules(world, next, step_between(world, next, paddy, message, answer), old @turns)
   answer
 }
 
@@ -314,7 +294,7 @@ pub fn Ring.restart(edit self, paddy: Paddy) {
   claim @sluices[paddy].is_closing() == @sluices[paddy].is_open
     and @sluices[paddy].motor_seconds == 0
 
-  spec world = world_of(@sluices, @newest, @sent)
+  spec world = @world()
   controller =
     Controller.restarted(@plan, paddy, @sluices[paddy].controller.memory, @sluices[paddy].is_open)
   @sluices[paddy] = Sluice {
@@ -323,18 +303,8 @@ pub fn Ring.restart(edit self, paddy: Paddy) {
     meter: @sluices[paddy].meter,
   }
 
-  spec step = Step {
-    before: world.controllers[paddy],
-    heard: none,
-    after: @sluices[paddy].controller,
-    sent: none,
-  }
-
   spec next = world_of(@sluices, @newest, @sent)
-  proof safety.step_keeps_safety(world, next, step)
-  prove every turn in old @turns { has_reached(next, turn) } by {
-    laps.stays_reached(world, next, step, turn)
-  }
+  proof step_keeps_rules(world, next, step_between(world, next, paddy, none, none), old @turns)
 }
 
 // Lets one real second's water flow, and a motor run, whatever the controllers' clocks say.

@@ -17,6 +17,19 @@ pub spec fn World.is_safe(self) -> Bool {
     and every message in @sent { @bears_out(message) }
 }
 
+// No token is later than `newest`, and only its holder has a gate open. That follows from
+// `is_safe`.
+pub spec fn World.goes_by_newest(self) -> Bool {
+  (every paddy, controller in @controllers {
+    if controller.has_gate_open() {
+      controller.memory.latest == @newest and @newest.holder == paddy
+    }
+  })
+    and every message in @sent {
+      if message is :pass(token) { token <= @newest }
+    }
+}
+
 // Flags the controllers that have given up every generation before this one.
 pub spec fn World.promisers(self, generation: Generation) -> [Bool] {
   @controllers.map(controller => controller.memory.promised >= generation)

@@ -172,16 +172,14 @@ proof fn replacement_has_support(world: World, next: World, step: Step, token: T
 // What a safe world means for the gates.
 pub proof fn safety_means(world: World) {
   require world.is_safe()
-  claim every paddy, controller in world.controllers {
+  claim world.goes_by_newest()
+
+  prove every paddy, controller in world.controllers {
     if controller.has_gate_open() {
       controller.memory.latest == world.newest and world.newest.holder == paddy
     }
   } by {
     if controller.has_gate_open() { only_newest_waters(world, paddy) }
-  }
-
-  claim every message in world.sent {
-    if message is :pass(token) { token <= world.newest }
   }
 }
 
