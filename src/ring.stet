@@ -10,7 +10,7 @@ import ./safety { World }
 import ./schedule { has_ticked, shuts_at }
 import ./ration { Ration }
 
-part proofs/ring
+part ticks, proofs/ring
 
 pub data Sluice {
   controller: Controller,
@@ -135,18 +135,8 @@ pub fn Ring.new(plan: Plan) -> Ring {
 
 // Lets one second pass for one controller, and returns what it sends.
 pub fn Ring.tick(edit self, paddy: Paddy) -> Message? {
-  claim @sent == with_message(old @sent, result)
-  claim @newest >= old @newest
-  claim @delivery == if @newest == old @newest { old @delivery } else { :pending }
   claim only_acted(old @sluices, @sluices, paddy) and (@sluices[paddy].is_up or result is none)
-
-  // Each opening of a gate is recorded as a turn.
-  claim @turns
-    == if @sluices[paddy].is_open and not old @sluices[paddy].is_open {
-      old @turns + [@newest]
-    } else {
-      old @turns
-    }
+  claim Tick { before: old self, paddy, after: self, sent: result }.is_allowed()
 
   // A turn's length is fixed when the gate opens, by the paddy's own ration, the lap and its meter.
   claim if @sluices[paddy].allowed() is some(allowed) {
@@ -154,51 +144,6 @@ pub fn Ring.tick(edit self, paddy: Paddy) -> Message? {
       == ((old @sluices[paddy]).allowed()
         else Ration.new(@plan, paddy).allowance(@newest.lap, @sluices[paddy].meter))
   }
-
-  // Water is never made up twice. A long turn can't take a paddy past what it's due in this lap.
-  claim if not old @sluices[paddy].is_open and @sluices[paddy].allowed() is some(allowed) {
-    share = Ration.new(@plan, paddy).share
-    allowed <= share or @sluices[paddy].meter + allowed <= @newest.lap * share
-  }
-
-  // A token that a proposer makes is either a replacement, or is already out of date.
-  claim (@newest.generation != old @newest.generation)
-    == (old @sluices[paddy].controller.role is :proposing(_) and result == :pass(@newest))
-
-  // The token is replaced only when a majority has said yes, and every gate is shut.
-  claim if @newest.generation != old @newest.generation {
-    is_majority((old self).world().supporters(@newest.generation))
-      and every sluice in old @sluices { not sluice.is_open }
-  }
-
-  // Silence confirms nothing. The paddies that the proposer counts really said yes, and so did the
-  // one whose gate could be open, which is the one that the proposer was waiting for.
-  claim if @newest.generation != old @newest.generation {
-    old @sluices[paddy].controller.role is :proposing(poll)
-      and @newest.generation.issuer == paddy
-      and poll.approvals.count()
-        <= (old self).world().supporters(@newest.generation).count(flag => flag)
-      and (old self).world().is_confirmed_by(poll.latest.token.holder, @newest.generation)
-  }
-
-  // A proposer says yes by proposing, and its gate is shut when it does.
-  claim if result is some(:propose(generation)) {
-    generation.issuer == paddy and not @sluices[paddy].is_open
-  }
-
-  claim result is not some(:approve(_, _, _))
-
-  // However fast the clock runs, a gate isn't shut until its motor has run for the whole time.
-  claim if old @sluices[paddy].is_open and not @sluices[paddy].is_open {
-    old @sluices[paddy].motor_seconds >= @plan.shut_seconds
-  }
-
-  claim @sluices[paddy].motor_seconds
-    == if @sluices[paddy].is_open { old @sluices[paddy].motor_seconds } else { 0 }
-  claim has_ticked(old @sluices[paddy], @sluices[paddy])
-
-  // The token is passed only with a shut gate.
-  claim if result is some(:pass(_)) { not @sluices[paddy].is_open }
 
   if not @sluices[paddy].is_up { return none }
   spec world = @world()
