@@ -1,6 +1,8 @@
 // Keeps track of which controllers have answered a question.
 import ./messages { Paddy }
 
+pub fn makes_majority(count: Int, paddies: Size) -> Bool { 2 * count > paddies }
+
 // There's one flag for each paddy, so a repeated answer can't count twice.
 pub data Roll { answered: List<Bool> }
 
@@ -17,7 +19,7 @@ pub fn Roll.has(self, paddy: Paddy) -> Bool { @answered[paddy] }
 
 pub fn Roll.count(self) -> Int { @answered.count(has_answered => has_answered) }
 
-pub fn Roll.is_majority(self) -> Bool { 2 * @count() > @answered.size }
+pub fn Roll.is_majority(self) -> Bool { makes_majority(@count(), @answered.size) }
 
 // Returns the next paddy around the ring that has answered, or `paddy` itself if no other has.
 pub fn Roll.next_after(self, paddy: Paddy) -> Paddy {

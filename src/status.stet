@@ -3,6 +3,7 @@ import ./controller { Poll }
 import ./messages { Paddy }
 import ./network { Network, latency }
 import ./ring { Ring }
+import ./roll { makes_majority }
 import ./simulation { Simulation }
 
 part truth
@@ -43,44 +44,51 @@ pub fn status_of(run: Simulation, token_age: Int) -> Status {
 
 fn pause_reason(run: Simulation, token_age: Int) -> Reason {
   proved require every sluice in run.ring.sluices { not sluice.is_open }
-  claim (result == :too_few_up) == not is_majority(run.ring.sluices.map(sluice => sluice.is_up))
-  claim (result == :too_few_reachable) == lacks_only_links(run)
   claim result.is_true_of(run, token_age)
 
-  paddies = run.ring.sluices.size
-  if 2 * run.ring.sluices.count(sluice => sluice.is_up) <= paddies { return :too_few_up }
+  if shortage_reason(run) is some(reason) { return reason }
+  if is_token_usable(run) { return token_reason(run.ring, token_age) }
+  if leading_proposal(run) is some(proposal) { return vote_reason(proposal) }
 
-  reachable = run.ring.sluices.count(
-    sluice => sluice.is_up and not run.network.is_cut_off[sluice.controller.paddy]
-  )
-  if paddies > 1 and 2 * reachable <= paddies { return :too_few_reachable }
+  proof contested_or_witnessable(run)
+  crash_reason(run.ring)
+}
 
-  token = run.ring.newest
-  holder = run.ring.sluices[token.holder]
-  has_taken = holder.controller.memory.latest == token
-  if can_use_token(run) {
-    if token_age < handover_seconds { return :handover(token.holder) }
-    if has_taken { return :unwitnessed(token.holder) }
-    if run.ring.delivery is :missed { return :token_missed(token.holder) }
-    return :token_late(token.holder)
-  }
+// Returns none if there are enough controllers for a majority. A lone paddy needs no link.
+fn shortage_reason(run: Simulation) -> Reason? {
+  sluices = run.ring.sluices
+  up = sluices.count(sluice => sluice.is_up)
+  if not makes_majority(up, sluices.size) { return :too_few_up }
 
-  if leading_proposal(run) is some(Proposal { proposer, poll }) {
-    is_unconfirmed = poll.approvals.is_majority() and not poll.permits_replacement()
-    return if is_unconfirmed {
-      :unconfirmed(proposer, poll.latest.token.holder)
-    } else {
-      :voting(proposer)
-    }
-  }
+  reachable =
+    sluices.count(sluice => sluice.is_up and not run.network.is_cut_off[sluice.controller.paddy])
+  if sluices.size > 1 and not makes_majority(reachable, sluices.size) { return :too_few_reachable }
+  none
+}
 
-  if not holder.is_up { return :holder_down(token.holder) }
-  proof renounced_or_witnessable(run)
-  if is_given_up(run.ring) { :proposer_crashed } else { :lost_in_crash(token.holder) }
+// Says how far a token that can still be used has come.
+fn token_reason(ring: Ring, token_age: Int) -> Reason {
+  holder = ring.newest.holder
+  if token_age < handover_seconds { return :handover(holder) }
+  if ring.sluices[holder].controller.memory.latest == ring.newest { return :unwitnessed(holder) }
+  if ring.delivery is :missed { :token_missed(holder) } else { :token_late(holder) }
+}
+
+fn vote_reason(proposal: Proposal) -> Reason {
+  Proposal { proposer, poll } = proposal
+  is_unconfirmed = poll.approvals.is_majority() and not poll.permits_replacement()
+  if is_unconfirmed { :unconfirmed(proposer, poll.latest.token.holder) } else { :voting(proposer) }
+}
+
+// With no token to use and no vote running, either the holder or a proposer has crashed.
+fn crash_reason(ring: Ring) -> Reason {
+  holder = ring.newest.holder
+  if not ring.sluices[holder].is_up { return :holder_down(holder) }
+  if is_token_contested(ring) { :proposer_crashed } else { :lost_in_crash(holder) }
 }
 
 // An answer counts unless it was lost, even if its sender has approved a later proposal since.
-fn can_use_token(run: Simulation) -> Bool {
+fn is_token_usable(run: Simulation) -> Bool {
   proved require every sluice in run.ring.sluices { not sluice.is_open }
   claim result == is_usable(run)
 
@@ -97,16 +105,18 @@ fn can_use_token(run: Simulation) -> Bool {
       or run.last_witnessed[sluice.controller.paddy] == token
   })
 
-  2 * witnesses > run.ring.sluices.size
+  makes_majority(witnesses, run.ring.sluices.size)
 }
 
-// Whether the newest token's holder, or at least half of the paddies, have agreed to replace it.
-fn is_given_up(ring: Ring) -> Bool {
-  claim result == is_renounced(ring)
+// Whether later proposals have won over the newest token's holder, or so many paddies that the rest
+// aren't a majority. The token may still be usable, if some of those had witnessed it first.
+fn is_token_contested(ring: Ring) -> Bool {
+  claim result == is_contested(ring)
 
   has_moved_on =
     ring.sluices.map(sluice => sluice.controller.memory.promised > ring.newest.generation)
-  has_moved_on[ring.newest.holder] or 2 * has_moved_on.count(it => it) >= ring.sluices.size
+  rest = ring.sluices.size - has_moved_on.count(it => it)
+  has_moved_on[ring.newest.holder] or not makes_majority(rest, ring.sluices.size)
 }
 
 data Proposal { proposer: Paddy, poll: Poll }

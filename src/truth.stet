@@ -19,20 +19,20 @@ pub spec fn Status.is_true_of(self, run: Simulation, token_age: Int) -> Bool {
     :left_open(paddy) =>
       run.ring.sluices.get(paddy) is some(sluice) and sluice.is_open and not sluice.is_up
     :paused(reason) => (every sluice in run.ring.sluices { not sluice.is_open })
-      and (reason == :too_few_up) == not is_majority(run.ring.sluices.map(sluice => sluice.is_up))
-      and (reason == :too_few_reachable) == lacks_only_links(run)
       and reason.is_true_of(run, token_age)
   }
 }
 
 pub spec fn Reason.is_true_of(self, run: Simulation, token_age: Int) -> Bool {
-  if self is :too_few_up | :too_few_reachable { return true }
+  if not has_majority_up(run.ring) { return self == :too_few_up }
+  if not can_reach_majority(run) { return self == :too_few_reachable }
+
   token = run.ring.newest
   holder = run.ring.sluices.get(token.holder) else return false
   has_taken = holder.controller.memory.latest == token
   is_voting = any paddy in 0..run.ring.sluices.size { running_poll(run.ring, paddy) is not none }
   match self {
-    :too_few_up | :too_few_reachable => true
+    :too_few_up | :too_few_reachable => false
     :handover(to) => to == token.holder and is_usable(run) and token_age < 3
     :token_late(to) => to == token.holder
       and is_usable(run)
@@ -50,7 +50,7 @@ pub spec fn Reason.is_true_of(self, run: Simulation, token_age: Int) -> Bool {
       and holder.is_up
       and has_taken
       and not is_holding(holder.controller)
-      and not is_renounced(run.ring)
+      and not is_contested(run.ring)
       and not is_voting
     :voting(proposer) => not is_usable(run)
       and leading_poll(run, proposer) is some(poll)
@@ -60,7 +60,7 @@ pub spec fn Reason.is_true_of(self, run: Simulation, token_age: Int) -> Bool {
       and lacks_only_confirmation(poll)
       and gate == poll.latest.token.holder
     :proposer_crashed =>
-      not is_usable(run) and holder.is_up and is_renounced(run.ring) and not is_voting
+      not is_usable(run) and holder.is_up and is_contested(run.ring) and not is_voting
   }
 }
 
@@ -68,14 +68,16 @@ pub spec fn is_cut_off(network: Network, paddy: Int) -> Bool {
   network.is_cut_off.get(paddy) == true
 }
 
-// A majority is up, but those that are up and not cut off aren't one. A lone paddy needs no link.
-pub spec fn lacks_only_links(run: Simulation) -> Bool {
-  reachable = run.ring.sluices.map(
-    sluice => sluice.is_up and not is_cut_off(run.network, sluice.controller.paddy)
-  )
-  run.ring.sluices.size > 1
-    and is_majority(run.ring.sluices.map(sluice => sluice.is_up))
-    and not is_majority(reachable)
+pub spec fn has_majority_up(ring: Ring) -> Bool {
+  is_majority(ring.sluices.map(sluice => sluice.is_up))
+}
+
+// Those that are up and not cut off are a majority. A lone paddy needs no link.
+pub spec fn can_reach_majority(run: Simulation) -> Bool {
+  sluices = run.ring.sluices
+  reachable =
+    sluices.map(sluice => sluice.is_up and not is_cut_off(run.network, sluice.controller.paddy))
+  sluices.size == 1 or is_majority(reachable)
 }
 
 // The newest token's holder is up, and either holds it or would take it. It can get its witnesses.
@@ -98,14 +100,14 @@ pub spec fn possible_witnesses(run: Simulation) -> [Bool] {
 }
 
 // A proposal has won over the newest token's holder, or at least half of the paddies.
-pub spec fn is_renounced(ring: Ring) -> Bool {
+pub spec fn is_contested(ring: Ring) -> Bool {
   moved_on = ring.sluices.map(sluice => sluice.controller.memory.promised > ring.newest.generation)
   moved_on.get(ring.newest.holder) == true or 2 * moved_on.count(flag => flag) >= ring.sluices.size
 }
 
 // Whoever can't witness the token has approved a later proposal.
-proof fn renounced_or_witnessable(run: Simulation) {
-  claim is_renounced(run.ring) or is_majority(possible_witnesses(run))
+proof fn contested_or_witnessable(run: Simulation) {
+  claim is_contested(run.ring) or is_majority(possible_witnesses(run))
 
   moved_on =
     run.ring.sluices.map(sluice => sluice.controller.memory.promised > run.ring.newest.generation)
