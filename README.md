@@ -179,7 +179,7 @@ It isn't proved that the reason given for a pause is what held the water up.
   the token that it has.
 - Thousands of scripted outages take about as long to simulate as none (test/outages.sh).
 - With `--make-up`, once faults clear, every paddy is paid all that it's owed. This is tried on rings of
-  up to five after drawn faults, where each lap has to pay all that it may, and on a ring of 100.
+  up to seven after drawn faults, where each lap has to pay all that it may, and on a ring of 100.
 - That each paddy gets the share that was set for it, and that the run starts in lap 1.
 - That too long a `--shut-time` is refused, and that a closing isn't counted as a turn, or as left open,
   dry or paused. Without the option, the reports are compared with those from before it was added.

@@ -1,3 +1,4 @@
+import ./helpers { Short, outage }
 import ./messages { Token, first_token }
 import ./outages { Outages }
 import ./scenario { Outage }
@@ -43,17 +44,17 @@ test "faults stop at their time" {
 }
 
 test "a controller that's cut off reaches only itself" {
-  one_cut = [Outage { paddy: 2, start: 0, end: 1 }]
+  one_cut = [outage(2, 0, 1)]
   expect arrivals_of(:announce(first_token), cuts: one_cut) == [(1, 0), (1, 3)]
 
-  sender_cut = [Outage { paddy: 1, start: 0, end: 1 }]
+  sender_cut = [outage(1, 0, 1)]
   expect arrivals_of(:announce(first_token), cuts: sender_cut).is_empty()
   expect arrivals_of(:pass(Token { ..first_token, holder: 1 }), cuts: sender_cut) == [(1, 1)]
 }
 
 test "a cut loses what's sent during it, but not what was already on its way" {
   (start, end, arrivals) = each((0, 1, 0), (1, 50, 1), (-50, 0, 1))
-  cut = Outage { paddy: each(0, 1), start, end }
+  cut = outage(each(0, 1), start, end)
   expect arrivals_of(:pass(first_token), cuts: [cut]).size == arrivals
 }
 
@@ -72,8 +73,6 @@ fn burst(messages: Size, faults: Faults, seed: Int) -> (List<List<Int>>, Traffic
   expect network.arrivals.is_empty()
   (times, network.traffic)
 }
-
-type Short = Int where 1 <= it <= 100
 
 test "the counts are what happened to the messages" (
   chances: (Percent, Percent, Percent),

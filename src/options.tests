@@ -1,3 +1,5 @@
+import ./helpers { outage }
+
 fn scenario_of(arguments: Str) -> Scenario {
   cli.parse<Options>("paddy-ring", arguments.words().list()).scenario()
 }
@@ -48,8 +50,8 @@ test "each option sets its own part of the scenario" {
       max_downtime: 16,
       until: 7200,
     },
-    crashes: [Outage { paddy: 6, start: 60, end: 65 }, Outage { paddy: 0, start: 0, end: 3600 }],
-    cuts: [Outage { paddy: 2, start: 20, end: 110 }],
+    crashes: [outage(6, 60, 65), outage(0, 0, 3600)],
+    cuts: [outage(2, 20, 110)],
   }
 }
 

@@ -1,7 +1,7 @@
 // These tests follow the water through whole runs, and keep their own books from the gates.
-import time
+import ./helpers { FewPaddies, outage, seconds_in }
 import ./report { report }
-import ./scenario { Faults, Outage, Percent, Scenario }
+import ./scenario { Faults, Percent, Scenario }
 import ./simulation { Simulation }
 import ./timeline { Timeline }
 
@@ -70,18 +70,18 @@ fn Bookkeeper.watch_turns(edit self, count: Int) {
   panic("the turns have stopped")
 }
 
-type FewPaddies = Int where 1 <= it <= 5
-type Short = Int where 1 <= it <= 20
+// Shares this brief fit many laps into a trial.
+type Brief = Int where 1 <= it <= 20
 type Second = Int where 0 <= it <= 200
 
 // A run whose faults are all over by `calm_from`.
 data Trial {
   paddies: FewPaddies,
-  shares: [Short; 5],  // Each is that much more than twice the time to close.
-  shut_time: Short?,
+  shares: [Brief; 7],  // Each is that much more than twice the time to close.
+  shut_time: Brief?,
   seed: Int,
   chances: (Percent, Percent, Percent),
-  uptime: Short,
+  uptime: Brief,
   outages: [(FewPaddies, Second, Second); 2],  // One is a crash and one is a cut.
 }
 
@@ -89,10 +89,10 @@ const calm_from = 500
 
 fn Trial.share(self, paddy: Int) -> Positive { @shares[paddy] + 2 * (@shut_time else 0) }
 
-fn Trial.scenario(self, make_up: Short?) -> Scenario {
+fn Trial.scenario(self, make_up: Brief?) -> Scenario {
   (loss, repeat, late) = @chances
   [crash, cut] = @outages.map(((paddy, start, length)) => {
-    Outage { paddy: paddy % @paddies, start, end: start + length }
+    outage(paddy % @paddies, start, start + length)
   }) else panic("there are two")
 
   var plan = Plan { paddies: @paddies, turn_seconds: @share(0), shut_seconds: @shut_time else 0 }
@@ -112,7 +112,7 @@ fn Trial.scenario(self, make_up: Short?) -> Scenario {
 }
 
 // Returns the books as they stand at the end of the run.
-fn Trial.watch(self, make_up: Short?) -> Bookkeeper {
+fn Trial.watch(self, make_up: Brief?) -> Bookkeeper {
   var keeper = Bookkeeper {
     simulation: Simulation.new(@scenario(make_up)),
     make_up: if make_up is some(extra) { extra } else { none },
@@ -124,7 +124,7 @@ fn Trial.watch(self, make_up: Short?) -> Bookkeeper {
   keeper
 }
 
-test "once faults clear, every paddy is paid all that it's owed" (trial: Trial, make_up: Short) {
+test "once faults clear, every paddy is paid all that it's owed" (trial: Trial, make_up: Brief) {
   var keeper = trial.watch(make_up)
 
   // One turn and one vote may still be out of order. Then each lap pays what it may of each debt.
@@ -141,12 +141,7 @@ test "once faults clear, every paddy is paid all that it's owed" (trial: Trial, 
   }
 }
 
-fn seconds_in(text: Str) -> Int {
-  length = time.parse_duration(text) else panic("not a length")
-  length.seconds()
-}
-
-test "the report agrees with the books, whatever the faults" (trial: Trial, make_up: Short?) {
+test "the report agrees with the books, whatever the faults" (trial: Trial, make_up: Brief?) {
   keeper = trial.watch(make_up)
   var scenario = trial.scenario(make_up)
   scenario.plan.shares[0] = trial.share(0)  // Even a lone paddy gets the extra columns.

@@ -1,4 +1,4 @@
-import time
+import ./helpers { seconds_in }
 import ./messages { Generation, Token }
 import ./network { Traffic }
 import ./timeline { Span }
@@ -41,12 +41,6 @@ test "the summary gives each count its own name" {
 type OneOfThree = Int where 0 <= it <= 2
 type Length = Int where 1 <= it <= 5000
 type Stretch = waters(OneOfThree) | closes(OneOfThree) | is_left_open(OneOfThree) | pauses
-
-// Reads a length such as 1h5s back from the report.
-fn seconds_in(text: Str) -> Int {
-  length = time.parse_duration(text) else panic("not a length")
-  length.seconds()
-}
 
 test "the printed lines and totals account for every second" (stretches: List<(Stretch, Length)>) {
   var spans = List<Span>(), now = 0, paused = 0

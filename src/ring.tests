@@ -1,4 +1,5 @@
 import random
+import ./helpers { FewPaddies }
 
 // A ring whose network is in the test's hands. It checks the rules after every step, from the gates
 // and the messages alone.
@@ -184,8 +185,6 @@ fn Bench.misbehave(edit self, edit rng: random.Rng) {
     }
   }
 }
-
-type FewPaddies = Int where 1 <= it <= 6
 
 test "the rules hold in a hostile world, and afterward every paddy gets its turn" (
   paddies: FewPaddies,

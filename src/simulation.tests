@@ -1,7 +1,6 @@
 import ./canal { Plan }
+import ./helpers { FewPaddies, Short, calm, outage }
 import ./scenario { Faults, Outage, Percent }
-
-const calm = Scenario { plan: Plan { paddies: 5, turn_seconds: 20 }, seconds: 1 }
 
 data Observed { turns: List<Paddy> = [], events: List<Event> = [] }
 
@@ -29,7 +28,7 @@ test "a turn that lasts for a day isn't mistaken for a lost token" {
 }
 
 test "the ring goes on without a paddy that's down or cut off, and takes it back" {
-  outages = [Outage { paddy: 3, start: 10, end: 150 }]
+  outages = [outage(3, 10, 150)]
   is_crash = each(true, false)
   var simulation = Simulation.new(
     if is_crash {
@@ -43,7 +42,7 @@ test "the ring goes on without a paddy that's down or cut off, and takes it back
 }
 
 test "overlapping crashes make one outage, and the token is replaced after it" {
-  crashes = [Outage { paddy: 0, start: 10, end: 60 }, Outage { paddy: 0, start: 50, end: 90 }]
+  crashes = [outage(0, 10, 60), outage(0, 50, 90)]
   var simulation = Simulation.new(Scenario { ..calm, crashes })
   expect simulation.run_for(90) == Observed { turns: [0], events: [:crashed(0)] }
   after = simulation.run_for(20)
@@ -51,8 +50,7 @@ test "overlapping crashes make one outage, and the token is replaced after it" {
 }
 
 test "a meter counts while its controller is down, and keeps its count over the restart" {
-  var simulation =
-    Simulation.new(Scenario { ..calm, crashes: [Outage { paddy: 1, start: 30, end: 90 }] })
+  var simulation = Simulation.new(Scenario { ..calm, crashes: [outage(1, 30, 90)] })
   _ = simulation.run_for(91)
   expect simulation.ring.sluices.map(sluice => sluice.meter) == [20, 65, 0, 0, 0]
 }
@@ -71,12 +69,8 @@ fn Simulation.timed_events(edit self, seconds: Int) -> List<(Int, Event)> {
 // majority and waits for the second, but is cut off while the fourth wins a later one.
 const rivals = Scenario {
   ..calm,
-  crashes: [Outage { paddy: 0, start: 10, end: 15 }],
-  cuts: [
-    Outage { paddy: 1, start: 30, end: 47 },
-    Outage { paddy: 2, start: 46, end: 70 },
-    Outage { paddy: 3, start: 30, end: 47 },
-  ],
+  crashes: [outage(0, 10, 15)],
+  cuts: [outage(1, 30, 47), outage(2, 46, 70), outage(3, 30, 47)],
 }
 
 test "a slow proposer's token isn't reported as a replacement, and opens nothing" {
@@ -96,7 +90,7 @@ test "a slow proposer's token isn't reported as a replacement, and opens nothing
 }
 
 test "scripted outages that touch count as one, and happen after the random faults end" {
-  outages = [Outage { paddy: 3, start: 5, end: 8 }, Outage { paddy: 3, start: 8, end: 12 }]
+  outages = [outage(3, 5, 8), outage(3, 8, 12)]
   faults = Faults { until: 2 }
   expect Simulation.new(Scenario { ..calm, faults, crashes: outages }).timed_events(20)
     == [(2, :faults_ended), (5, :crashed(3)), (12, :restarted(3))]
@@ -105,8 +99,7 @@ test "scripted outages that touch count as one, and happen after the random faul
 }
 
 test "a message to a controller that's down isn't counted as lost" {
-  var simulation =
-    Simulation.new(Scenario { ..calm, crashes: [Outage { paddy: 3, start: 0, end: 9 }] })
+  var simulation = Simulation.new(Scenario { ..calm, crashes: [outage(3, 0, 9)] })
   _ = simulation.run_for(2)
 
   // Four paddies are told of the first turn, and three answer.
@@ -114,8 +107,7 @@ test "a message to a controller that's down isn't counted as lost" {
 }
 
 test "a paddy counts as a witness once its answer is on its way, but not if that's lost" {
-  var simulation =
-    Simulation.new(Scenario { ..calm, cuts: [Outage { paddy: 3, start: 1, end: 2 }] })
+  var simulation = Simulation.new(Scenario { ..calm, cuts: [outage(3, 1, 2)] })
   _ = simulation.run_for(2)
   token = simulation.ring.newest
   expect simulation.last_witnessed == [none, token, token, none, token]
@@ -128,7 +120,7 @@ fn random_crashes(faults: Faults, seconds: Int) -> List<Outage> {
     if event is :crashed(paddy) { crashed_at[paddy] = now }
     if event is :restarted(paddy) {
       start = crashed_at.swap_remove(paddy) else panic("it restarted without a crash")
-      outages.push(Outage { paddy, start, end: now })
+      outages.push(outage(paddy, start, now))
     }
   }
 
@@ -137,18 +129,18 @@ fn random_crashes(faults: Faults, seconds: Int) -> List<Outage> {
 
 test "random crashes come as often as asked, and last from one second to the longest allowed" {
   outages = random_crashes(Faults { crash_every: 48, max_downtime: 4 }, 10_000)
-  expect Set.of(outages.map(outage => outage.end - outage.start)) == Set.of([1, 2, 3, 4])
+  expect Set.of(outages.map(crash => crash.end - crash.start)) == Set.of([1, 2, 3, 4])
 
   // Each paddy crashes about every 50 seconds. The range is three standard deviations either way.
   for paddy in 0..5 {
-    expect outages.count(outage => outage.paddy == paddy) is 160..=240
+    expect outages.count(crash => crash.paddy == paddy) is 160..=240
   }
 }
 
 test "when the random faults end, no crash begins, and those that have begun run their course" {
   faults = Faults { crash_every: 5, max_downtime: 50 }
-  begun = random_crashes(faults, 300).filter(outage => outage.start < 100)
-  expect begun.any(outage => outage.end > 101)
+  begun = random_crashes(faults, 300).filter(crash => crash.start < 100)
+  expect begun.any(crash => crash.end > 101)
   expect random_crashes(Faults { ..faults, until: 100 }, 300) == begun
 }
 
@@ -166,9 +158,6 @@ test "the seed decides both the crashes and the network's faults" {
   _ = second.run_for(500)
   expect first.network.traffic != second.network.traffic
 }
-
-type FewPaddies = Int where 1 <= it <= 7
-type Short = Int where 1 <= it <= 100
 
 test "once faults clear, the paddies take their turns in order again" (
   paddies: FewPaddies,
@@ -211,7 +200,7 @@ fn Simulation.expect_recovery(edit self) {
 test "nobody gives up, even if a fault lasts for a day" {
   end = 86_400
   start = each(10, 23, 24)  // This is during a turn, as the token arrives, or as it's announced.
-  everyone = [0, 1, 2, 3, 4].map(paddy => Outage { paddy, start, end })
+  everyone = [0, 1, 2, 3, 4].map(paddy => outage(paddy, start, end))
   outages = each(everyone, copy everyone[..1], copy everyone[1..2], copy everyone[2..])
   var simulation =
     Simulation.new(each(Scenario { ..calm, crashes: outages }, Scenario { ..calm, cuts: outages }))
@@ -223,9 +212,7 @@ test "nobody gives up, even if a fault lasts for a day" {
 type Drawn = List<(Short, Short, Short)>
 
 fn outages_of(drawn: Drawn, paddies: Int) -> List<Outage> {
-  drawn.map(((paddy, start, length)) => {
-    Outage { paddy: paddy % paddies, start: start - 1, end: start - 1 + length }
-  })
+  drawn.map(((paddy, start, length)) => { outage(paddy % paddies, start - 1, start - 1 + length) })
 }
 
 test "after any crashes and cuts, the paddies take their turns in order again" (
@@ -252,8 +239,8 @@ fn times_of(events: [(Int, Event)], event: Event) -> List<Int> {
 // Returns the seconds in which an outage of this paddy begins, and those in which one ends.
 fn edges_of(outages: [Outage], paddy: Paddy) -> (List<Int>, List<Int>) {
   var is_out = List.filled(200, false), starts = List<Int>(), ends = List<Int>()
-  for outage in outages.filter(outage => outage.paddy == paddy) {
-    for now in outage.start..outage.end { is_out[now] = true }
+  for fault in outages.filter(fault => fault.paddy == paddy) {
+    for now in fault.start..fault.end { is_out[now] = true }
   }
 
   for now in 0..200 {
@@ -337,12 +324,7 @@ test "a paddy with no outage isn't skipped, unless most have one and miss a prop
 }
 
 test "a paddy that approves a proposal which the majority misses is taken for silent" {
-  cuts = [
-    Outage { paddy: 4, start: 0, end: 86 },
-    Outage { paddy: 4, start: 87, end: 163 },
-    Outage { paddy: 3, start: 56, end: 90 },
-    Outage { paddy: 2, start: 27, end: 87 },
-  ]
+  cuts = [outage(4, 0, 86), outage(4, 87, 163), outage(3, 56, 90), outage(2, 27, 87)]
   expect skips_in(Scenario { ..calm, plan: Plan { paddies: 5, turn_seconds: 100 }, cuts }, 1000)
     == [Skip { paddy: 1, was_bound: true }]
 }
@@ -351,7 +333,7 @@ test "a cut that recurs in every lap costs the other paddies no turn" {
   lap_seconds = 5 * 23
   for offset in 0..lap_seconds {
     cuts = List.filled_by(20, lap => {
-      Outage { paddy: 2, start: offset + lap * lap_seconds, end: offset + lap * lap_seconds + 60 }
+      outage(2, offset + lap * lap_seconds, offset + lap * lap_seconds + 60)
     })
 
     expect skips_in(Scenario { ..calm, cuts }, 20 * lap_seconds).all(skip => skip.paddy == 2)

@@ -1,13 +1,9 @@
 import random
 import ./canal { Plan }
+import ./helpers { FewPaddies, calm, outage }
 import ./messages { Generation, Token }
 import ./scenario { Faults, Outage, Percent }
 import ./status { Reason }
-
-// With no faults, the first paddy waters from 2 to 22, and the second from 25 to 45.
-const calm = Scenario { plan: Plan { paddies: 5, turn_seconds: 20 }, seconds: 200 }
-
-fn outage(paddy: Int, start: Int, end: Int) -> Outage { Outage { paddy, start, end } }
 
 // Returns what goes on between the start of the first turn and the start of the next.
 fn between_turns(scenario: Scenario) -> List<Status> {
@@ -348,8 +344,6 @@ fn checked_reasons(
 
   reasons
 }
-
-type FewPaddies = Int where 1 <= it <= 7
 
 test "each pause's reason is true in every second of it" (
   paddies: FewPaddies,
