@@ -2,6 +2,13 @@
 # Runs the built program, $PROGRAM, in an empty folder.
 set -eu
 
+# Counts the paddies that a report says are owed nothing. It leaves out the last one to water, since
+# the run's end may cut that turn short.
+settled_accounts() {
+  last=$(grep -o 'paddy [0-9]* waters' "$1" | tail -n 1 | cut -d ' ' -f 2)
+  sed -n '/^Paddy/,/^$/p' "$1" | awk -v last="$last" '$1 != last && $6 == "0s"' | wc -l
+}
+
 # A week of heavy faults, and then a calm day in which every paddy has to get its turn.
 "$PROGRAM" --paddies 9 --for 8d --faults-until 7d \
   --loss 30 --late 20 --repeat 20 --max-delay 5m --crash-every 2h > week
@@ -23,16 +30,13 @@ grep -q 'replaces the token' long_faulty
 watered=$(sed -n '/random faults end/,$p' long_faulty | grep -o 'paddy [0-9]* waters' | sort -u | wc -l)
 [ "$watered" -eq 100 ]
 
-# After a day of heavy faults, a long canal with uneven shares settles every account, but for the
-# paddy whose turn the run's end cuts short.
+# After a day of heavy faults, a long canal with uneven shares settles every account.
 shares=$(for paddy in $(seq 100); do echo "--share $paddy=$((paddy + 1))s"; done)
 "$PROGRAM" --paddies 100 $shares --make-up 30s --for 4d --faults-until 1d \
   --loss 50 --late 30 --repeat 20 --crash-every 1h --max-downtime 2m --cut 7@0s+1d > made_up
 grep -q "as it's behind" made_up
 grep -q "as it's ahead" made_up
-last=$(grep -o 'paddy [0-9]* waters' made_up | tail -n 1 | cut -d ' ' -f 2)
-settled=$(sed -n '/^Paddy/,/^$/p' made_up | awk -v last="$last" '$1 != last && $6 == "0s"' | wc -l)
-[ "$settled" -eq 99 ]
+[ "$(settled_accounts made_up)" -eq 99 ]
 
 # With slow gates, a week of heavy faults leaves no account unsettled either, and each paddy's gate
 # takes the whole time to close.
@@ -41,9 +45,7 @@ settled=$(sed -n '/^Paddy/,/^$/p' made_up | awk -v last="$last" '$1 != last && $
 grep -A 1 restarts slow_gates | grep -q 'gate is closing'
 closed=$(tail -n 100 slow_gates | grep -o "4m59s  paddy [0-9]*'s gate is closing" | sort -u | wc -l)
 [ "$closed" -eq 9 ]
-last=$(grep -o 'paddy [0-9]* waters' slow_gates | tail -n 1 | cut -d ' ' -f 2)
-settled=$(sed -n '/^Paddy/,/^$/p' slow_gates | awk -v last="$last" '$1 != last && $6 == "0s"' | wc -l)
-[ "$settled" -eq 8 ]
+[ "$(settled_accounts slow_gates)" -eq 8 ]
 
 code=0
 "$PROGRAM" --paddies 0 2> error || code=$?
