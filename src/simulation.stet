@@ -178,13 +178,19 @@ fn Simulation.tick(edit self, paddy: Paddy) -> Event? {
       and before.is_confirmed_by(confirmed, token.generation)
   }
 
-  vote = if @ring.sluices[paddy].controller.role is :proposing(poll) { some(poll) } else { none }
+  // A tick that ends a vote discards its poll, so the outcome is noted first.
+  vote = if @ring.sluices[paddy].controller.role is :proposing(poll) {
+    some((poll.approvals.count(), poll.latest.token.holder))
+  } else {
+    none
+  }
+
   message = try @ring.tick(paddy)
   @send(paddy, message)
 
   // A slow proposer may make a token that a later one has already replaced. That isn't news.
-  if vote is some(poll) and message == :pass(@ring.newest) {
-    return :replaced(@ring.newest, poll.approvals.count(), poll.latest.token.holder)
+  if vote is some((approvals, confirmed)) and message == :pass(@ring.newest) {
+    return :replaced(@ring.newest, approvals, confirmed)
   }
 
   none
