@@ -93,6 +93,7 @@ pub fn Simulation.step(edit self) -> List<Event> {
   @scripted_crashes.advance_to(@now)
   @scripted_cuts.advance_to(@now)
   for paddy in 0..@scenario.plan.paddies {
+    invariant every event in events { event is not :replaced(_, _, _) }
     invariant every other, was in old @ring.sluices {
       if other < paddy {
         is_ready_to_tick(was, @ring.sluices[other])
