@@ -2,10 +2,10 @@
 import unicode
 import ./canal { Plan }
 import ./messages { Paddy }
+import ./ration { Ration }
 import ./simulation { Event }
 import ./status { Reason, Status }
 import ./timeline { Span, Timeline, seconds_drawn }
-import ./ration { Ration }
 
 pub fn report(plan: Plan, timeline: Timeline) -> Text {
   [history(plan, timeline), totals_by_paddy(plan, timeline), summary(timeline)].join("\n")

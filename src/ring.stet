@@ -6,9 +6,9 @@ import ./conduct { Step, is_majority }
 import ./controller { Controller }
 import ./laps { has_reached, is_further }
 import ./messages { Message, Paddy, Token, first_token }
+import ./ration { Ration }
 import ./safety { World }
 import ./schedule { has_ticked, shuts_at }
-import ./ration { Ration }
 
 part ticks, proofs/ring
 
