@@ -25,7 +25,6 @@
 ### The canal
 - Time passes in whole seconds. A message takes one, so an ordinary handover pauses for three.
 - Paddy 1 takes the first token as the run starts.
-- A majority is more than half of all the paddies, up or down. With two paddies, it takes both.
 - Gates don't jam.
 - The number of paddies has no limit but memory. A run that doesn't fit stops with exit code 102,
   unless the system kills it first.
@@ -58,6 +57,8 @@
   its holder's crash.
 - If the token came while its controller was down, the pause after the restart says that the paddy
   missed it, even if the network also lost other copies.
+- A slow proposer may make a token after a later proposal has already won. That token replaces nothing,
+  and isn't reported.
 - A turn that's allowed more or less than its share says so, even if it's then cut short.
 - `--share` and `--make-up` add their three columns even if every share equals `--turn`.
 - `Owed` is what a paddy is due less what it drew, with a minus if it's ahead. If the last turn that

@@ -1,14 +1,18 @@
 # Paddy Irrigation Token Ring
 
-Rice paddies along one canal take turns drawing water. Each has a sluice controller, and the
-controllers pass a token around a ring. This program runs them on a simulated network that loses,
-delays and repeats messages while they crash and restart. It reports who watered when, and why any
-pauses happened.
+Rice paddies along one canal take turns drawing water, and two must never draw at once. Each paddy has
+a gate with its own controller. The controllers pass a token around a ring, and only the one that
+holds it may open its gate. If the token seems lost, they vote to replace it.
+
+This program lets you see how those rules stand up to faults. It runs the controllers on a simulated
+network that loses, delays and repeats messages while they crash and restart. It reports who watered
+when, and why any pauses happened.
 
 ## Running it
 
-Build it with `stet build`, which writes tmp/main. Here paddy 2 crashes for ten minutes with its gate
-open:
+Build it with `stet build`, which writes tmp/main. In this half-hour run, paddy 2's controller crashes
+after 15 minutes and stays down for ten. A crash leaves the gate as it was, so paddy 2 goes on drawing
+until its controller has restarted and shut the gate.
 
     $ tmp/main --paddies 3 --for 30m --crash 2@15m+10m
        Time  Length  What happened
@@ -33,14 +37,34 @@ open:
     Tokens replaced: 1
     Messages: 1302 sent, 0 lost, 0 delayed, 0 repeated
 
-`--cut` takes a controller off the network in the same way. For random faults that end after five
-hours:
+`--cut` is written like `--crash`. It takes a controller off the network, but leaves it running. This
+run has random faults that end after five hours:
 
     tmp/main --for 6h --loss 30 --late 20 --repeat 10 --crash-every 1h --faults-until 5h --seed 7
 
-`--share PADDY=TIME` gives a paddy its own length of turn. `--make-up TIME` makes up lost water in
-turns that are up to TIME longer, and shortens the turns of a paddy that took too much. Either one adds
-three columns to the table. Here paddy 2 gets two seconds of its first turn:
+There are no faults unless you ask for them, and the same options always give the same run. `--help`
+lists all of the options. A bad one exits with 2, and the message names it.
+
+## The words used here
+
+- A **majority** is more than half of all the paddies, whether they're up or down. With two paddies,
+  it takes both.
+- A **witness** is a controller that has saved whose turn it is, and has told the token's holder so.
+  The holder counts as one.
+- A **lap** is one trip of the token around the ring. The run starts in lap 1, and the next lap begins
+  when the turn goes to a paddy that's numbered no higher than the last. An unused turn that's given
+  again stays in its lap.
+- A paddy's **share** is the time that it's due to draw in each lap.
+- A gate's **meter** counts every second that the gate has been open, even while its controller is
+  down. Only that controller can read it.
+- A gate is **seated** when it has finished closing. Until then it counts as open, and its paddy draws.
+
+## Shares and lost water
+
+A paddy's share is `--turn`, unless `--share PADDY=TIME` gives it its own. `--make-up TIME` makes up
+lost water in turns that are up to TIME longer, and shortens the turns of a paddy that took too much.
+What one turn can't settle is carried on to the next. Either option adds three columns to the table.
+Here paddy 2 gets only two seconds of its first turn:
 
     $ tmp/main --paddies 3 --for 52m --share 3=5m --make-up 6m --crash 2@10m6s+1s
     ...
@@ -51,9 +75,11 @@ three columns to the table. Here paddy 2 gets two seconds of its first turn:
         2      2     16m2s                  1s    10m  3m58s       15m40s
         3      2       10m                  0s     5m     0s        26m9s
 
-`--shut-time TIME` makes every gate take that long to close, as the last part of its turn. The paddy
-draws all through it. TIME has to be less than half of every paddy's share. Here a crash stops the
-motor partway, and the closing starts over:
+## Slow gates
+
+`--shut-time TIME` makes every gate take that long to close, as the last part of its turn. TIME has to
+be less than half of every paddy's share. Each closing has its own line in the report, and its seconds
+count as drawn. Here a crash stops the motor partway, and the closing starts over:
 
     $ tmp/main --paddies 3 --for 15m --shut-time 10s --crash 1@9m58s+8s
     ...
@@ -66,21 +92,16 @@ motor partway, and the closing starts over:
     0:10:16     14s  pause: paddy 1 lost the token when it crashed
     ...
 
-NOTES.md has the exact rules for laps, for a turn's length, for closing and for those columns.
-
-There are no faults unless you ask for them, and the same options give the same run. `--help` lists
-them all. A bad option exits with 2, and the message names it.
-
 ## The rules that a controller follows
 
 1. **Announce, then open.** The token's holder announces its turn, and opens its gate once a majority
-   has saved that turn and said so. It goes on announcing while it waters.
+   has witnessed that turn. It goes on announcing until the gate is seated again.
 2. **Shut, then pass.** The holder starts closing in time for its gate to be seated as the turn ends.
-   Once it is, the token goes to the next paddy that answered during the turn.
+   In that second, it passes the token to the next paddy that witnessed the turn.
 3. **Propose after silence.** After 30 seconds with no news, plus 3 for each place that it comes
-   after the last holder, a controller proposes a new token.
+   after the last holder, a controller proposes a new token. That counts as its own approval.
 4. **Approve with a shut gate.** Whoever approves gives up the old token for good, and reports the
-   latest turn that it knows of. A paddy that's watering answers only when its turn is over.
+   latest turn that it knows of. A paddy whose gate is open answers only once it's seated.
 5. **Replace only when it's confirmed.** The proposer needs a majority, and the approval of the
    latest reported turn's holder. That's the only gate that could be open or still open, since any
    later turn can no longer get a majority. It waits for that answer however long it takes. If that
@@ -93,17 +114,18 @@ them all. A bad option exits with 2, and the message names it.
    its turn's length from that lap and its own gate's meter, so there's no debt to remember or send.
 
 Unanswered messages are sent again every 5 seconds. These rules are in src/controller.stet, and a
-turn's length is in src/ration.stet.
+turn's length is in src/ration.stet. NOTES.md has the finer points, such as how the columns `Owed` and
+`Longest dry` are worked out.
 
 ## What's proved
 
-The proofs don't say that anyone ever waters, or that a debt is ever paid. That's only tested. In all
-of them, a gate that's closing counts as open.
+The proofs don't say that anyone ever waters, or that a debt is ever paid. That's only tested.
 
 ### The controllers
 
 These hold for any number of paddies, whatever is lost, delayed, repeated or misdelivered, whoever
-crashes, and however fast each clock runs (src/ring.stet, src/conduct.stet and src/ration.stet).
+crashes, and however fast each clock runs (src/ring.stet, src/ticks.stet, src/conduct.stet and
+src/ration.stet).
 
 - Two gates are never open at once.
 - A gate is open only for the holder of the newest token, so a replaced token opens nothing.
@@ -134,7 +156,8 @@ src/schedule.stet). The last two need `--shut-time` to be less than half of the 
 - A meter starts at zero, and counts just the seconds in which its gate is open, even while its
   controller is down.
 - A turn that no crash interrupts draws exactly what it's allowed. It waters first, and closes for the
-  last `--shut-time`. A crash in the very second that the gate would be shut does interrupt it.
+  last `--shut-time`. A crash in the very second that the gate would be seated does interrupt it, and
+  leaves the gate open.
 - The closing after a restart draws for exactly `--shut-time`, unless another crash interrupts it.
 
 ### The report
@@ -163,37 +186,43 @@ tested.
 - A token is called lost or delayed only if no copy has reached its holder. It's called missed only if
   copies did, and all of them came while the controller was down.
 
-These go by the network's record of who is cut off and whose answers weren't lost, which is only tested.
-It isn't proved that the reason given for a pause is what held the water up.
+These go by the simulation's record of who is cut off and whose answers weren't lost, which is only
+tested. It isn't proved that the reason given for a pause is what held the water up.
 
 ## What's only tested
 
 - Once faults clear, every paddy gets its turn again, in order. This is tried on rings of up to seven
-  after random faults, after drawn crashes and cuts, and after outages that last a day. That each gets
-  a turn is also tried after hostile schedules with wild clocks, and on rings of 9 and 100.
-- With only `--crash` and `--cut` for faults, a paddy that's never down or cut off isn't skipped, so long
-  as at most half of the paddies have outages. If more do, it can be, but only after it has agreed to a
-  later proposal than the others go by. That's rare, and `--make-up` repays the turn.
+  after random faults, after generated crashes and cuts, and after outages that last a day. That each
+  gets a turn is also tried after hostile schedules with wild clocks, and on rings of 9 and 100.
+- With only `--crash` and `--cut` for faults, a paddy that's never down or cut off isn't skipped, so
+  long as at most half of the paddies have outages. If more do, it can be, but only after it has agreed
+  to a later proposal than the others go by. That's rare, and `--make-up` repays the turn.
 - A holder that confirms before it has opened its gate or crashed keeps its turn, whatever the faults.
 - No pause is blamed on a vote or a proposer's crash while the holder is up and goes on to water with
   the token that it has.
 - Thousands of scripted outages take about as long to simulate as none (test/outages.sh).
 - With `--make-up`, once faults clear, every paddy is paid all that it's owed. This is tried on rings of
-  up to seven after drawn faults, where each lap has to pay all that it may, and on a ring of 100.
-- That each paddy gets the share that was set for it, and that the run starts in lap 1.
-- That too long a `--shut-time` is refused, and that a closing isn't counted as a turn, or as left open,
-  dry or paused. Without the option, the reports are compared with those from before it was added.
-- The words for a turn that's behind or ahead, and the columns `Share`, `Owed` and `Longest dry`. On
-  drawn faulty runs, they're compared with books that are kept by watching the gates.
+  up to seven after generated faults, where each lap has to pay all that it may, and on a ring of 100.
+- Each paddy gets the share that was set for it, and the run starts in lap 1.
+- Too long a `--shut-time` is refused. A closing isn't counted as a turn, or as left open, dry or
+  paused.
+- The report says when a turn is behind or ahead, and gets `Share`, `Owed` and `Longest dry` right. On
+  generated faulty runs, these are compared with books that are kept by watching the gates.
 - The timeouts and the choice of the next paddy are as above.
-- The parts of a reason that depend on the past: that it was a crash that lost a token or ended a
-  vote, that the network did lose or delay a token that hasn't arrived, and how long a handover has
-  taken. So is that a holder who's said to lack witnesses does. These are checked for every second of
-  drawn faulty runs.
-- That each crash, restart, cut and reconnection is an event, that the timeline files each status and
-  event under the right second, that each is printed in order, and the report's wording and totals.
-- That each option sets what it names, that messages are lost, delayed and repeated and controllers
-  crash as often and for as long as asked, and that the message counts are what happened.
+- What a pause's reason says about the past is true: a crash did lose the token or end the vote, the
+  network did lose or delay a token that hasn't arrived, and a handover has taken no longer than usual.
+  A holder that's said to lack witnesses does lack them. These are checked for every second of
+  generated faulty runs.
+- Each crash, restart, cut and reconnection is reported. Every line is printed in order, under the
+  right second and in the right words, and the totals add up.
+- Each option sets what it names. Messages are lost, delayed and repeated, and controllers crash, as
+  often and for as long as asked. The message counts are what happened.
 
 It isn't proved that the program never stops with an error. An index or a sum that isn't proved to be
 in range is checked as it runs, and stops the run if it's out of range.
+
+## Checking it
+
+`stet prove` checks the proofs, and `stet test --scripts` runs the tests. A module's tests are beside
+it in src/, and the helpers that they share are in src/helpers.tests. Those in src/runs/ compare whole
+reports, by topic. The scripts in test/ try the built program on long runs.
