@@ -44,9 +44,13 @@ pub fn Timeline.of(scenario: Scenario) -> Timeline {
   var simulation = Simulation.new(scenario), token_made_at = 0
   var spans = List<Span>(), events = List<(Int, Event)>()
   for now in 0..scenario.seconds {
-    // Each second leaves the gates on time for the next, and the spans level with the meters.
+    // Each second leaves the gates on time for the next.
     invariant every sluice in simulation.ring.sluices { is_on_time(sluice) }
+
+    // There's a meter for each paddy.
     invariant simulation.ring.sluices.size == scenario.plan.paddies
+
+    // The spans so far account for all that each meter reads.
     invariant every paddy, sluice in simulation.ring.sluices {
       seconds_drawn(spans, paddy) == sluice.meter
     }
